@@ -1,0 +1,15 @@
+# Notes
+
+## Open questions
+- **What makes one match more specific than another?** SPEC.md doesn't say. Here it's more strokes, then more named keys (not `*`), then more context flags, and then stricter modifiers. So `Shift?+Left` with a selection beats a plain `Left`, and a global `Ctrl+S` beats a terminal's `Ctrl+*`.
+- **Should a finished shortcut wait for a longer one that begins the same way?** Here it always does, until the next stroke or the application's timeout, even if the short one asks for more context. The audit reports each such pair as ambiguous.
+- **What becomes of the strokes of a sequence that breaks off?** Here the longest finished shortcut at its front runs, or else its first stroke is handed back, and the rest are matched afresh. So `Ctrl+K` and then `Ctrl+S` still saves. Some editors swallow both.
+
+## Rules that must always hold
+1. No keystroke is lost, doubled or reordered. Each is consumed by one command or handed back.
+2. The most specific binding that matches wins, and of equals, the one added last.
+3. A command never runs for keys that I didn't press, or outside the context that it requires.
+4. A special case is never beaten by a more general binding, whichever was added first.
+5. A keystroke is held back only while a longer binding could still match, and handling it never allocates.
+6. Each conflict that the audit reports really happens with the strokes and the context that it gives.
+7. The audit misses no binding that is hidden or ambiguous.
