@@ -4,6 +4,7 @@ pub module
 
 must only panic explicitly
 
+import ./pattern
 import ./stroke
 
 pub type Key = stroke.Key
@@ -11,6 +12,9 @@ pub type Modifiers = stroke.Modifiers
 pub type Stroke = stroke.Stroke
 pub type Sequence = stroke.Sequence
 pub type StrokeCount = stroke.StrokeCount
+pub type Step = pattern.Step
+pub type Pattern = pattern.Pattern
+pub type PatternSize = pattern.PatternSize
 
 pub const left_ctrl: Modifiers = stroke.left_ctrl
 pub const left_shift: Modifiers = stroke.left_shift
@@ -20,3 +24,7 @@ pub const right_ctrl: Modifiers = stroke.right_ctrl
 pub const right_shift: Modifiers = stroke.right_shift
 pub const right_alt: Modifiers = stroke.right_alt
 pub const right_meta: Modifiers = stroke.right_meta
+pub const ctrl: Modifiers = stroke.ctrl
+pub const shift: Modifiers = stroke.shift
+pub const alt: Modifiers = stroke.alt
+pub const meta: Modifiers = stroke.meta

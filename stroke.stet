@@ -18,6 +18,12 @@ pub const right_shift: Modifiers = 0x20
 pub const right_alt: Modifiers = 0x40
 pub const right_meta: Modifiers = 0x80
 
+// Both keys of each modifier.
+pub const ctrl: Modifiers = left_ctrl | right_ctrl
+pub const shift: Modifiers = left_shift | right_shift
+pub const alt: Modifiers = left_alt | right_alt
+pub const meta: Modifiers = left_meta | right_meta
+
 pub const max_strokes = 4
 
 pub type StrokeCount = Int where 0 <= it <= max_strokes

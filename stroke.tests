@@ -1,3 +1,5 @@
+import ./model { list_of }
+
 test "a stroke is its key below its modifiers" {
   expect Stroke(0x16, left_ctrl | right_shift).bits == 0x2116
 }
@@ -18,10 +20,6 @@ test "four strokes fill a word, from its low end" {
 
 test "a word with a gap or a bad key isn't a sequence" {
   expect Sequence.from_bits(each(0x0004_0000, 0x0100, 0x00e0_0004, 0x0004_0000_0004_0004)) is none
-}
-
-fn list_of(sequence: Sequence) -> List<Stroke> {
-  List.filled_by(sequence.size(), i => sequence.at(i))
 }
 
 test "a sequence behaves like a short list" (strokes: List<Stroke>, count: StrokeCount) {

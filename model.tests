@@ -1,0 +1,74 @@
+// The rules again, the slow and obvious way, for the tests to compare with. Nothing here matches by
+// a mask, and the package is only called to convert values.
+
+import ./pattern { Pattern, Step }
+import ./stroke { Key, Sequence, Stroke }
+
+// What's asked of one modifier key, or of one context flag.
+pub type Need = off | on | ignored
+
+// What's asked of a modifier's left and right keys.
+pub type Pair = either | sides(Need, Need)
+
+// The pairs are Ctrl, Shift, Alt and Meta.
+pub data PlainStep { key: Key?, pairs: [Pair; 4] }
+
+pub fn is_set(bits: u64, index: Int) -> Bool { bits / u64(2).pow(index) % 2 == 1 }
+
+pub fn Need.allows(self, is_on: Bool) -> Bool {
+  match self {
+    :off => not is_on
+    :on => is_on
+    :ignored => true
+  }
+}
+
+pub fn Pair.allows(self, is_left_down: Bool, is_right_down: Bool) -> Bool {
+  match self {
+    :either => is_left_down or is_right_down
+    :sides(left, right) => left.allows(is_left_down) and right.allows(is_right_down)
+  }
+}
+
+pub fn PlainStep.allows(self, stroke: Stroke) -> Bool {
+  if @key is some(key) and key != stroke.key() { return false }
+  down = u64(stroke.modifiers())
+  for i, pair in @pairs {
+    if not pair.allows(is_set(down, i), is_set(down, i + 4)) { return false }
+  }
+
+  true
+}
+
+pub fn PlainStep.step(self) -> Step {
+  var held: u8 = 0, either: u8 = 0, ignored: u8 = 0
+  for i, pair in @pairs {
+    match pair {
+      :either => either += 0x11 << i
+      :sides(left, right) => for (need, bit) in [(left, u8(1) << i), (right, u8(16) << i)] {
+        if need == :on { held += bit }
+        if need == :ignored { ignored += bit }
+      }
+    }
+  }
+
+  Step { key: @key, held, either, ignored }
+}
+
+pub type PlainSteps = List<PlainStep> where 1 <= it.size <= 4
+
+pub fn pattern_of(steps: [PlainStep]) -> Pattern {
+  var pattern = Pattern(steps[0].step())
+  for step in steps[1..] { pattern = pattern.then(step.step()) }
+  pattern
+}
+
+pub fn sequence_of(strokes: [Stroke]) -> Sequence {
+  var sequence = Sequence()
+  for stroke in strokes { sequence = sequence.then(stroke) }
+  sequence
+}
+
+pub fn list_of(sequence: Sequence) -> List<Stroke> {
+  List.filled_by(sequence.size(), i => sequence.at(i))
+}

@@ -1,0 +1,86 @@
+// The strokes that a binding listens for, as a value and a mask over a Sequence's word.
+
+import ./stroke { Key, Modifiers, Sequence, Stroke, lanes, max_strokes }
+
+// What a pattern asks of one stroke. A modifier key that's in none of the three sets has to be up.
+pub data Step {
+  key: Key?,               // none is a wildcard, which stands for any key.
+  held: Modifiers = 0,     // Each of these has to be down.
+  either: Modifiers = 0,   // Pairs, such as `ctrl`, of which at least one key has to be down.
+  ignored: Modifiers = 0,  // These may be up or down.
+} where (held & either) == 0 and ((held | either) & ignored) == 0 and either >> 4 == (either & 0xf)
+
+// One to four Steps, packed so that they're all tested at once.
+//
+// "Either Ctrl" allows three of a pair's four states, which no value and mask can say. So `either`
+// marks the left bits into which the right ones are ORed before the comparison. Those left bits are
+// then required, and the right ones are masked out.
+pub type Pattern {
+  pub readonly value: u64,
+  pub readonly mask: u64,
+  pub readonly either: u64,
+  pub readonly size: PatternSize,
+}
+  claim (@mask & ~lanes(@size)) == 0 and (@value & ~@mask) == 0
+  claim (@either & ~(@value & left_modifiers)) == 0 and ((@either <<% 4) & @mask) == 0
+  claim every i in 0..max_strokes { is_key_or_wildcard(@value >> (16 * i), @mask >> (16 * i)) }
+
+pub Pattern is Equal
+
+pub type PatternSize = Int where 1 <= it <= max_strokes
+
+const left_modifiers: u64 = 0x0f00_0f00_0f00_0f00
+
+pub fn Pattern.new(step: Step) -> Pattern {
+  either = step.either & 0x0f
+  tested = ~(step.ignored | (either << 4))
+  Pattern {
+    value: u64(step.key else 0) | (u64(step.held | either) << 8),
+    mask: (if step.key is none { 0 } else { 0xff }) | (u64(tested) << 8),
+    either: u64(either) << 8,
+    size: 1,
+  }
+}
+
+// Returns this pattern with one more step at its end.
+pub fn Pattern.then(self, step: Step) -> Pattern {
+  require @size < max_strokes
+
+  last = Pattern(step)
+  offset = 16 * @size
+  Pattern {
+    value: @value | (last.value << offset),
+    mask: @mask | (last.mask << offset),
+    either: @either | (last.either << offset),
+    size: @size + 1,
+  }
+}
+
+pub fn Pattern.at(self, index: Int) -> Step {
+  require 0 <= index < @size
+
+  offset = 16 * index
+  left = u8.wrap(@either >> (offset + 8)) & 0x0f
+  either = left | (left << 4)
+  Step {
+    key: Key.of(u8.wrap(@value >> offset)),
+    held: u8.wrap(@value >> (offset + 8)) & ~either,
+    either,
+    ignored: ~(u8.wrap(@mask >> (offset + 8)) | either),
+  }
+}
+
+// Whether these are exactly as many strokes as the pattern has steps, and each fits its step.
+pub fn Pattern.matches(self, strokes: Sequence) -> Bool {
+  strokes.size() == @size and @differences(strokes.bits) == 0
+}
+
+// Returns the bits of a word that are tested and wrong.
+internal fn Pattern.differences(self, word: u64) -> u64 { (@fold(word) ^ @value) & @mask }
+
+internal fn Pattern.fold(self, word: u64) -> u64 { word | ((word >> 4) & @either) }
+
+// Tests the lowest lane of a value and a mask.
+fn is_key_or_wildcard(value: u64, mask: u64) -> Bool {
+  (mask & 0xff) == 0 or ((mask & 0xff) == 0xff and 0x04 <= (value & 0xff) < 0xe0)
+}
