@@ -3,6 +3,7 @@
 
 import ./pattern { Pattern, Step }
 import ./stroke { Key, Sequence, Stroke }
+import ./trigger { Condition, Trigger }
 
 // What's asked of one modifier key, or of one context flag.
 pub type Need = off | on | ignored
@@ -71,4 +72,62 @@ pub fn sequence_of(strokes: [Stroke]) -> Sequence {
 
 pub fn list_of(sequence: Sequence) -> List<Stroke> {
   List.filled_by(sequence.size(), i => sequence.at(i))
+}
+
+// The model has three context flags, which stand for these bits.
+pub const flag_bits: [u64; 3] = [1, 1 << 31, 1 << 63]
+
+pub data PlainTrigger { steps: PlainSteps, flags: [Need; 3] }
+
+pub fn PlainTrigger.trigger(self) -> Trigger {
+  var on: u64 = 0, off: u64 = 0
+  for i, need in @flags {
+    if need == :on { on += flag_bits[i] }
+    if need == :off { off += flag_bits[i] }
+  }
+
+  Trigger { pattern: pattern_of(@steps), condition: Condition { on, off } }
+}
+
+// Whether the context fits, and the strokes fit the first few steps.
+pub fn PlainTrigger.begins_with(self, strokes: [Stroke], context: u64) -> Bool {
+  if strokes.size > @steps.size { return false }
+  for i, need in @flags {
+    if not need.allows(context / flag_bits[i] % 2 == 1) { return false }
+  }
+
+  for i, stroke in strokes {
+    if not @steps[i].allows(stroke) { return false }
+  }
+
+  true
+}
+
+pub fn PlainTrigger.allows(self, strokes: [Stroke], context: u64) -> Bool {
+  strokes.size == @steps.size and @begins_with(strokes, context)
+}
+
+pub fn PlainTrigger.specificity(self) -> (Int, Int, Int, Int) {
+  keys = @steps.count(step => step.key is not none)
+  flags = @flags.count(need => need != :ignored)
+  (@steps.size, keys, flags, @steps.sum(step => step.pairs.sum(pair => pair.strictness())))
+}
+
+fn Pair.strictness(self) -> Int {
+  match self {
+    :sides(:ignored, :ignored) => 0
+    :either => 1
+    :sides(:ignored, _) | :sides(_, :ignored) => 2
+    :sides(_, _) => 4
+  }
+}
+
+pub fn all_pairs() -> List<Pair> {
+  Need.all.flat_map(left => Need.all.map(right => Pair.sides(left, right))) + [Pair.either]
+}
+
+pub fn all_contexts() -> List<u64> {
+  var contexts: List<u64> = [0]
+  for bit in flag_bits { contexts.append(contexts.map(context => context + bit)) }
+  contexts
 }

@@ -6,6 +6,7 @@ must only panic explicitly
 
 import ./pattern
 import ./stroke
+import ./trigger
 
 pub type Key = stroke.Key
 pub type Modifiers = stroke.Modifiers
@@ -15,6 +16,9 @@ pub type StrokeCount = stroke.StrokeCount
 pub type Step = pattern.Step
 pub type Pattern = pattern.Pattern
 pub type PatternSize = pattern.PatternSize
+pub type Context = trigger.Context
+pub type Condition = trigger.Condition
+pub type Trigger = trigger.Trigger
 
 pub const left_ctrl: Modifiers = stroke.left_ctrl
 pub const left_shift: Modifiers = stroke.left_shift
