@@ -1,5 +1,6 @@
 // The strokes that a binding listens for, as a value and a mask over a Sequence's word.
 
+import ./notation { ParseError }
 import ./stroke { Key, Modifiers, Sequence, Stroke, lanes, max_strokes }
 
 // What a pattern asks of one stroke. A modifier key that's in none of the three sets has to be up.
@@ -27,6 +28,12 @@ pub type Pattern {
 
 pub Pattern is Equal
 
+Pattern is Shown {
+  fn text(self) -> Text {
+    List.filled_by(@size, i => notation.step_text(@at(i))).join(" ")
+  }
+}
+
 pub type PatternSize = Int where 1 <= it <= max_strokes
 
 const left_modifiers: u64 = 0x0f00_0f00_0f00_0f00
@@ -41,6 +48,10 @@ pub fn Pattern.new(step: Step) -> Pattern {
     size: 1,
   }
 }
+
+// Reads steps with spaces between them, such as "Ctrl+K LAlt+Shift?+*". A modifier is on either
+// side unless it begins with L or R, a ? means that it's ignored, and * is any key.
+pub fn Pattern.parse(text: Str) -> Pattern fails ParseError { notation.parse_pattern(text) }
 
 // Returns this pattern with one more step at its end.
 pub fn Pattern.then(self, step: Step) -> Pattern {

@@ -4,6 +4,7 @@ pub module
 
 must only panic explicitly
 
+import ./notation
 import ./pattern
 import ./stroke
 import ./trigger
@@ -16,6 +17,7 @@ pub type StrokeCount = stroke.StrokeCount
 pub type Step = pattern.Step
 pub type Pattern = pattern.Pattern
 pub type PatternSize = pattern.PatternSize
+pub type ParseError = notation.ParseError
 pub type Context = trigger.Context
 pub type Condition = trigger.Condition
 pub type Trigger = trigger.Trigger

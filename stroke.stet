@@ -1,5 +1,9 @@
 // Keystrokes packed into sixteen bits, and sequences of them packed into a word.
 
+import ./keys
+import ./notation
+import ./pattern { Step }
+
 // A key's usage code on the USB HID keyboard page, which is also its SDL scancode. The codes below
 // 4 aren't keys, and those from 0xe0 are the modifiers themselves. Leaving those out means that
 // pressing Ctrl again in the middle of a sequence isn't a stroke, and so can't break it off.
@@ -33,10 +37,20 @@ pub type Stroke { pub readonly bits: u16 } where is_stroke(u64(bits))
 
 pub Stroke is Equal
 
+// The text can be parsed as a Pattern, which then matches just this stroke.
+Stroke is Shown {
+  fn text(self) -> Text { notation.step_text(Step { key: @key(), held: @modifiers() }) }
+}
+
 pub fn Stroke.new(key: Key, modifiers: Modifiers = 0) -> Stroke {
   claim result.key() == key and result.modifiers() == modifiers
 
   Stroke { bits: u16(key) | (u16(modifiers) << 8) }
+}
+
+// Finds a key by its name, such as "F5", and returns none if no key has that name.
+pub fn Stroke.named(key: Str, modifiers: Modifiers = 0) -> Stroke? {
+  Stroke(try keys.find(key), modifiers)
 }
 
 // Returns none if the low byte isn't a Key.
@@ -53,6 +67,10 @@ pub fn Stroke.modifiers(self) -> Modifiers { u8(@bits >> 8) }
 pub type Sequence { pub readonly bits: u64 } where is_sequence(bits)
 
 pub Sequence is Equal
+
+Sequence is Shown {
+  fn text(self) -> Text { List.filled_by(@size(), i => @at(i).text()).join(" ") }
+}
 
 pub fn Sequence.new() -> Sequence { Sequence { bits: 0 } }
 
