@@ -70,6 +70,11 @@ pub fn sequence_of(strokes: [Stroke]) -> Sequence {
   sequence
 }
 
+// Reads strokes such as "LCtrl+K A". A modifier with no side is the left one.
+pub fn typed(text: Str) -> Sequence {
+  Sequence.from_bits(Pattern.parse(text).value) else panic("{text} has a wildcard")
+}
+
 pub fn list_of(sequence: Sequence) -> List<Stroke> {
   List.filled_by(sequence.size(), i => sequence.at(i))
 }
@@ -130,4 +135,16 @@ pub fn all_contexts() -> List<u64> {
   var contexts: List<u64> = [0]
   for bit in flag_bits { contexts.append(contexts.map(context => context + bit)) }
   contexts
+}
+
+// Returns the position of the most specific trigger that matches, and of equals, the last.
+pub fn winner(triggers: [PlainTrigger], strokes: [Stroke], context: u64) -> Int? {
+  var best: Int? = none
+  for i, trigger in triggers {
+    if not trigger.allows(strokes, context) { continue }
+    if best is some(other) and triggers[other].specificity() > trigger.specificity() { continue }
+    best = i
+  }
+
+  best
 }

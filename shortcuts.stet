@@ -4,6 +4,7 @@ pub module
 
 must only panic explicitly
 
+import ./keymap
 import ./notation
 import ./pattern
 import ./stroke
@@ -21,6 +22,8 @@ pub type ParseError = notation.ParseError
 pub type Context = trigger.Context
 pub type Condition = trigger.Condition
 pub type Trigger = trigger.Trigger
+pub type Binding<Command: Plain> = keymap.Binding<Command>
+pub type Keymap<Command: Plain> = keymap.Keymap<Command>
 
 pub const left_ctrl: Modifiers = stroke.left_ctrl
 pub const left_shift: Modifiers = stroke.left_shift

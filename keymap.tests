@@ -1,0 +1,51 @@
+import ./model { all_contexts, sequence_of, typed, winner }
+import ./worlds { World }
+
+const selection: Context = 1
+const read_only: Context = 2
+
+test "a binding with a condition wins while that holds, even if it was added first" {
+  var keymap = Keymap<Int>()
+  keymap.bind("Ctrl+X", 0, Condition { on: selection, off: read_only })
+  keymap.bind("Ctrl+X", 1)
+  expect keymap.find(typed("RCtrl+X"), selection) == 0
+  expect keymap.find(typed("RCtrl+X"), each(0, selection | read_only)) == 1
+}
+
+test "a side beats either side, which beats ignoring it, and any named key beats a wildcard" {
+  var keymap = Keymap<Int>()
+  for i, pattern in ["RAlt+E", "Alt+E", "Alt?+E", "RAlt+*"] { keymap.bind(pattern, i) }
+  for i, strokes in ["RAlt+E", "LAlt+E", "E", "RAlt+F"] {
+    expect keymap.find(typed(strokes), 0) == i
+  }
+}
+
+test "a tie goes to the binding that was added last" {
+  var keymap = Keymap<Int>()
+  keymap.bind("F2", 0, Condition { on: selection })
+  keymap.bind("F2", 1, Condition { on: read_only })
+  expect keymap.find(typed("F2"), selection | read_only) == 1
+}
+
+test "find wants all of a binding's strokes, and no more" {
+  var keymap = Keymap<Int>()
+  keymap.bind("* *", 0)
+  expect keymap.find(each(Sequence(), typed("A"), typed("A B C")), 0) is none
+  expect keymap.find(typed("A B"), 0) == 0
+}
+
+test "a pattern that's refused adds nothing" {
+  var keymap = Keymap<Int>()
+  expect keymap.bind("A Blue", 0) fails :unknown_key("Blue")
+  expect keymap.bindings.is_empty() and keymap.find(typed("A"), 0) is none
+}
+
+test "the winner is the plain model's, for every input" (seed: Int, has_modifier: Bool) {
+  world = World(seed, if has_modifier { 2 } else { 4 }, has_modifier)
+  keymap = world.keymap()
+  for strokes in world.all_inputs() {
+    for context in all_contexts() {
+      expect keymap.find(sequence_of(strokes), context) == winner(world.triggers, strokes, context)
+    }
+  }
+}
