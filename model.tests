@@ -148,3 +148,10 @@ pub fn winner(triggers: [PlainTrigger], strokes: [Stroke], context: u64) -> Int?
 
   best
 }
+
+// Whether some trigger begins with these strokes, and has more to come.
+pub fn may_continue(triggers: [PlainTrigger], strokes: [Stroke], context: u64) -> Bool {
+  triggers.any(
+    trigger => trigger.steps.size > strokes.size and trigger.begins_with(strokes, context)
+  )
+}

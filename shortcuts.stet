@@ -5,6 +5,7 @@ pub module
 must only panic explicitly
 
 import ./keymap
+import ./matcher
 import ./notation
 import ./pattern
 import ./stroke
@@ -24,6 +25,8 @@ pub type Condition = trigger.Condition
 pub type Trigger = trigger.Trigger
 pub type Binding<Command: Plain> = keymap.Binding<Command>
 pub type Keymap<Command: Plain> = keymap.Keymap<Command>
+pub type Matcher = matcher.Matcher
+pub type Outcome<Command: Plain> = matcher.Outcome<Command>
 
 pub const left_ctrl: Modifiers = stroke.left_ctrl
 pub const left_shift: Modifiers = stroke.left_shift
