@@ -1,0 +1,146 @@
+// Finds strokes and a context that some triggers match and others don't, or that there are none.
+//
+// An input is 128 bits, so they can't all be tried. The search decides one bit at a time, and only
+// bits that an unwanted trigger tests. This is satisfiability, so a keymap that's built as a puzzle
+// can take exponential time.
+
+import ./stroke { Sequence }
+import ./trigger { Context, Trigger }
+
+pub data Input { strokes: Sequence, context: Context }
+
+// A set of an input's bits.
+type Bits { strokes: u64 = 0, context: u64 = 0 }
+
+// A partly decided input. A bit that isn't known has the value 0.
+type Guess { known: Bits = Bits {}, values: Bits = Bits {} }
+
+// Inputs that the search has to stay out of. `either` means what it does in a Pattern.
+type Zone { value: Bits, mask: Bits, either: u64 = 0 }
+
+// A dead end comes with the bits that caused it.
+type Answer = found(Bits) | dead_end(Bits)
+
+// Returns an input that all of `wanted` match and none of `unwanted` does. It has as many strokes
+// as the longest wanted trigger, and a shorter trigger is matched against the first of them.
+pub fn find_input(wanted: [Trigger], unwanted: [Trigger]) -> Input? {
+  var guess = Guess {}, zones = unwanted.map(zone_of), size = 0
+  for trigger in wanted {
+    zone = zone_of(trigger)
+    if zone.excludes(guess) { return none }
+    guess = guess.decide(zone.exact_bits(), zone.value)
+    size = max(size, trigger.pattern.size)
+
+    // To hold either key of a pair is to stay out of the zone in which both are up.
+    for index in 0..64 {
+      left = zone.either & (u64(1) << index)
+      if left != 0 { zones.push(stroke_zone(0, left | (left <<% 4))) }
+    }
+  }
+
+  // A wildcard mustn't be given a code that isn't a Key.
+  for lane in 0..size {
+    zones.push(stroke_zone(0, u64(0xfc) << (16 * lane)))
+    zones.push(stroke_zone(u64(0xe0) << (16 * lane), u64(0xe0) << (16 * lane)))
+  }
+
+  :found(bits) = escape(zones, guess) else return none
+  strokes = Sequence.from_bits(bits.strokes) else panic("the zones rule out all that isn't a key")
+  Input { strokes, context: bits.context }
+}
+
+// A quick test that's false only if no input matches both, as far as the shorter one goes.
+pub fn may_overlap(a: Trigger, b: Trigger) -> Bool {
+  zone = zone_of(a)
+  not zone_of(b).excludes(Guess {}.decide(zone.exact_bits(), zone.value))
+}
+
+// Completes a guess so that it's outside every zone.
+fn escape(zones: [Zone], guess: Guess) -> Answer {
+  near = zones.filter(zone => not zone.excludes(guess))
+
+  // The zone with the fewest ways out comes first, so that forced moves are made before free ones.
+  tightest = near.min_by(zone => zone.open_bits(guess).count()) else return :found(guess.values)
+  open = tightest.open_bits(guess)
+  if open.is_empty() {
+    return :dead_end(tightest.read_bits().intersection(guess.known))
+  }
+
+  bit = open.lowest()
+  away = tightest.mask.without(tightest.value)
+  var causes = Bits {}
+  for values in [away, bit.without(away)] {
+    answer = escape(near, guess.decide(bit, values))
+
+    // If this bit had no part in a dead end, its other value leads to the same one. Without that
+    // test, each unrelated binding could double the time.
+    if answer is :dead_end(cause) and not cause.intersection(bit).is_empty() {
+      causes = causes.union(cause)
+    } else {
+      return answer
+    }
+  }
+
+  :dead_end(causes.without(bit))
+}
+
+fn Guess.decide(self, bits: Bits, values: Bits) -> Guess {
+  Guess { known: @known.union(bits), values: @values.union(values.intersection(bits)) }
+}
+
+fn zone_of(trigger: Trigger) -> Zone {
+  Zone {
+    value: Bits { strokes: trigger.pattern.value, context: trigger.condition.on },
+    mask: Bits { strokes: trigger.pattern.mask, context: trigger.condition.mask() },
+    either: trigger.pattern.either,
+  }
+}
+
+fn stroke_zone(value: u64, mask: u64) -> Zone {
+  Zone { value: Bits { strokes: value }, mask: Bits { strokes: mask } }
+}
+
+// The bits that have the same value throughout the zone.
+fn Zone.exact_bits(self) -> Bits { @mask.without(Bits { strokes: @either }) }
+
+fn Zone.read_bits(self) -> Bits { @mask.union(Bits { strokes: @either <<% 4 }) }
+
+// Whether the guess is outside the zone, however it's completed.
+fn Zone.excludes(self, guess: Guess) -> Bool {
+  wrong = Bits {
+    strokes: guess.values.strokes ^ @value.strokes,
+    context: guess.values.context ^ @value.context,
+  }
+
+  up = guess.known.strokes & ~guess.values.strokes
+  (@either & up & (up >> 4)) != 0
+    or not wrong.intersection(guess.known).intersection(@exact_bits()).is_empty()
+}
+
+// The undecided bits that could still take the guess out of the zone.
+fn Zone.open_bits(self, guess: Guess) -> Bits {
+  down = guess.values.strokes
+  unmet = @either & ~(down | (down >> 4))
+  @exact_bits().union(Bits { strokes: unmet | (unmet <<% 4) }).without(guess.known)
+}
+
+fn Bits.union(self, other: Bits) -> Bits {
+  Bits { strokes: @strokes | other.strokes, context: @context | other.context }
+}
+
+fn Bits.intersection(self, other: Bits) -> Bits {
+  Bits { strokes: @strokes & other.strokes, context: @context & other.context }
+}
+
+fn Bits.without(self, other: Bits) -> Bits {
+  Bits { strokes: @strokes & ~other.strokes, context: @context & ~other.context }
+}
+
+fn Bits.is_empty(self) -> Bool { (@strokes | @context) == 0 }
+
+fn Bits.count(self) -> Int { @strokes.count_ones() + @context.count_ones() }
+
+fn Bits.lowest(self) -> Bits {
+  if @strokes != 0 { return Bits { strokes: @strokes & (0 -% @strokes) } }
+  Bits { context: @context & (0 -% @context) }
+}
