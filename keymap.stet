@@ -1,5 +1,6 @@
 // An application's bindings, indexed so that a lookup only tries the few for the key at hand.
 
+import ./audit { Conflict }
 import ./notation { ParseError }
 import ./pattern { Pattern }
 import ./stroke { Key, Sequence, StrokeCount, lanes }
@@ -53,6 +54,9 @@ pub fn Keymap.find(self, strokes: Sequence, context: Context) -> Size? {
   position = try @best(strokes, context, strokes.size())
   if @bindings[position].trigger.pattern.size == strokes.size() { position } else { none }
 }
+
+// Lists the conflicts, in the order of the bindings that suffer from them.
+pub fn Keymap.audit(self) -> List<Conflict> { audit.conflicts_in(self) }
 
 // Returns the position of the best binding of at most `longest` strokes that agrees with these as
 // far as both go. Longer bindings rank first, so this one pass finds a binding to wait for, or else

@@ -4,6 +4,7 @@ pub module
 
 must only panic explicitly
 
+import ./audit
 import ./keymap
 import ./matcher
 import ./notation
@@ -27,6 +28,8 @@ pub type Binding<Command: Plain> = keymap.Binding<Command>
 pub type Keymap<Command: Plain> = keymap.Keymap<Command>
 pub type Matcher = matcher.Matcher
 pub type Outcome<Command: Plain> = matcher.Outcome<Command>
+pub type Conflict = audit.Conflict
+pub type ConflictKind = audit.ConflictKind
 
 pub const left_ctrl: Modifiers = stroke.left_ctrl
 pub const left_shift: Modifiers = stroke.left_shift
