@@ -55,7 +55,8 @@ pub fn Keymap.find(self, strokes: Sequence, context: Context) -> Size? {
   if @bindings[position].trigger.pattern.size == strokes.size() { position } else { none }
 }
 
-// Lists the conflicts, in the order of the bindings that suffer from them.
+// Lists the conflicts, in the order of the bindings that suffer from them. A hidden binding has
+// just one, and any other has one for each binding that it loses a tie to or has to wait for.
 pub fn Keymap.audit(self) -> List<Conflict> { audit.conflicts_in(self) }
 
 // Returns the position of the best binding of at most `longest` strokes that agrees with these as
