@@ -51,7 +51,7 @@ pub fn conflicts_in<Command: Plain>(keymap: Keymap<Command>) -> List<Conflict> {
     for winner, other in triggers {
       if not may_overlap(own, other) { continue }
       if other.pattern.size > own.pattern.size {
-        input = find_input([own, other], rivals + betters(triggers, winner)) else continue
+        input = find_input([own, other], betters(triggers, winner) + rivals) else continue
         conflicts.push(confirmed(keymap, :prefix, binding, winner, input))
       } else if winner > binding and other.specificity() == own.specificity() {
         input = find_input([own, other], betters(triggers, winner)) else continue

@@ -1,9 +1,9 @@
-// An application's bindings, indexed so that a lookup only tries the few for the key at hand.
+// An application's bindings, indexed so that a lookup only tries the few that begin the right way.
 
 import ./audit { Conflict }
 import ./notation { ParseError }
 import ./pattern { Pattern }
-import ./stroke { Key, Sequence, StrokeCount, lanes }
+import ./stroke { Sequence, StrokeCount, lanes }
 import ./trigger { Condition, Context, Trigger }
 
 pub data Binding<Command: Plain> { trigger: Trigger, command: Command }
@@ -13,15 +13,16 @@ pub type Keymap<Command: Plain> {
   // In the order that they were added. A binding is known by its position here.
   pub readonly bindings: List<Binding<Command>>,
 
-  // For each key, the bindings that can begin with it, best first. One that begins with a wildcard
-  // is in every row, so that a lookup never has two rows to merge.
+  // For each key and set of modifiers, sides apart, the bindings that can begin with them, best
+  // first. A binding is in every row that it fits, so that a lookup never has two rows to merge.
   rows: List<List<Entry>>,
 } where rows.size == row_count
 
 // It has its own copy of the trigger, so that a row is read straight through.
 type Entry { trigger: Trigger, position: Size }
 
-const row_count = 256
+const rows_per_key = 16
+const row_count = 256 * rows_per_key
 
 pub fn Keymap.new() -> Keymap<Command> {
   Keymap { bindings: [], rows: List.filled(row_count, List<Entry>()) }
@@ -36,11 +37,26 @@ pub fn Keymap.bind(edit self, pattern: Str, command: Command, condition: Conditi
 pub fn Keymap.add(edit self, trigger: Trigger, command: Command) {
   entry = Entry { trigger, position: @bindings.size }
   @bindings.push(Binding { trigger, command })
-  if trigger.pattern.at(0).key is some(key) {
-    insert_ranked(edit @rows[key], entry)
-  } else {
-    for edit row in @rows { insert_ranked(edit row, entry) }
+  (first, end) = rows_to_try(trigger.pattern)
+  for row in first..end {
+    if belongs_in(trigger.pattern, u64(row)) { insert_ranked(edit @rows[row], entry) }
   }
+}
+
+// Returns the row for the first stroke of a word. It's the key, and then a bit for each modifier.
+fn row_of(word: u64) -> u64 { ((word & 0xff) << 4) | (((word >> 8) | (word >> 12)) & 0xf) }
+
+// A row's bit is known if the pattern needs one of its keys down, or both of them up.
+fn belongs_in(pattern: Pattern, row: u64) -> Bool {
+  free = row_of(~pattern.mask) & ~row_of(pattern.value)
+  (row & ~free) == row_of(pattern.value)
+}
+
+// Returns a range that has all of the rows that a pattern belongs in.
+fn rows_to_try(pattern: Pattern) -> (Int, Int) {
+  if (pattern.mask & 0xff) == 0 { return (0, row_count) }
+  first = Int(pattern.value & 0xff) * rows_per_key
+  (first, first + rows_per_key)
 }
 
 // The new entry goes before its equals, which is how the one added last wins a tie.
@@ -64,7 +80,7 @@ pub fn Keymap.audit(self) -> List<Conflict> { audit.conflicts_in(self) }
 // one for all of the strokes, or else one for the most of them.
 internal fn Keymap.best(self, strokes: Sequence, context: Context, longest: StrokeCount) -> Size? {
   typed = lanes(strokes.size())
-  for entry in @rows[strokes.bits & 0xff] {
+  for entry in @rows[row_of(strokes.bits)] {
     trigger = entry.trigger
     wrong =
       (trigger.pattern.differences(strokes.bits) & typed) | trigger.condition.differences(context)

@@ -1,4 +1,5 @@
-import ./model { all_contexts, sequence_of, typed, winner }
+import ./model { PlainStep, all_contexts, sequence_of, typed, winner }
+import ./stroke { Key, Stroke }
 import ./worlds { World }
 
 const selection: Context = 1
@@ -46,6 +47,17 @@ test "the winner is the plain model's, for every input" (seed: Int, has_modifier
   for strokes in world.all_inputs() {
     for context in all_contexts() {
       expect keymap.find(sequence_of(strokes), context) == winner(world.triggers, strokes, context)
+    }
+  }
+}
+
+test "a binding is in the row of every stroke that it matches" (step: PlainStep, other: Key) {
+  var keymap = Keymap<Int>()
+  keymap.add(Trigger { pattern: Pattern(step.step()) }, 0)
+  for key in [step.key else other, other] {
+    for modifiers in 0..256 {
+      stroke = Stroke(key, u8(modifiers))
+      expect (keymap.find(sequence_of([stroke]), 0) == 0) == step.allows(stroke)
     }
   }
 }

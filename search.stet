@@ -57,6 +57,9 @@ pub fn may_overlap(a: Trigger, b: Trigger) -> Bool {
 
 // Completes a guess so that it's outside every zone.
 fn escape(zones: [Zone], guess: Guess) -> Answer {
+  // Each call decides another bit, so there are at most 129 levels.
+  decreases (~guess.known.strokes, ~guess.known.context)
+
   near = zones.filter(zone => not zone.excludes(guess))
 
   // The zone with the fewest ways out comes first, so that forced moves are made before free ones.
