@@ -17,6 +17,11 @@ pub type Keymap<Command: Plain> {
   // first. A binding is in every row that it fits, so that a lookup never has two rows to merge.
   rows: List<List<Entry>>,
 } where rows.size == row_count
+  claim every row in @rows {
+    every entry in row {
+      entry.position < @bindings.size and entry.trigger == @bindings[entry.position].trigger
+    }
+  }
 
 // It has its own copy of the trigger, so that a row is read straight through.
 type Entry { trigger: Trigger, position: Size }

@@ -24,6 +24,8 @@ pub fn Matcher.new() -> Matcher { Matcher { held: Sequence() } }
 // There's always room after a :wait or an :idle.
 pub fn Matcher.push(edit self, stroke: Stroke) {
   require @held.size() < max_strokes
+  claim never allocates
+  claim @held.list() == (old @held).list() + [stroke]
 
   @held = @held.then(stroke)
 }
@@ -33,6 +35,14 @@ pub fn Matcher.next<Command: Plain>(
   keymap: Keymap<Command>,
   context: Context,
 ) -> Outcome<Command> {
+  claim never allocates
+  claim (old @held).list() == result.strokes() + @held.list()
+  claim if result is :wait | :idle {
+    @held.size() < max_strokes
+  } else {
+    @held.size() < (old @held).size()
+  }
+
   @resolve(keymap, context, max_strokes)
 }
 
@@ -43,6 +53,10 @@ pub fn Matcher.flush<Command: Plain>(
   keymap: Keymap<Command>,
   context: Context,
 ) -> Outcome<Command> {
+  claim never allocates
+  claim (old @held).list() == result.strokes() + @held.list()
+  claim if result is :idle { @held.is_empty() } else { @held.size() < (old @held).size() }
+
   @resolve(keymap, context, @held.size())
 }
 
@@ -52,6 +66,8 @@ fn Matcher.resolve<Command: Plain>(
   context: Context,
   longest: StrokeCount,
 ) -> Outcome<Command> {
+  claim (old @held).list() == result.strokes() + @held.list()
+
   held = @held
   if held.is_empty() { return :idle }
 
@@ -65,4 +81,13 @@ fn Matcher.resolve<Command: Plain>(
   if size > held.size() { return :wait }
   @held = held.after(size)
   :command(binding.command, held.first(size))
+}
+
+// The strokes that an outcome consumes or hands back.
+pub spec fn Outcome.strokes(self) -> [Stroke] {
+  match self {
+    :command(_, consumed) => consumed.list()
+    :miss(stroke) => [stroke]
+    :wait | :idle => []
+  }
 }

@@ -92,16 +92,41 @@ pub fn Sequence.at(self, index: Int) -> Stroke {
 // Returns this sequence with one more stroke at its end.
 pub fn Sequence.then(self, stroke: Stroke) -> Sequence {
   require @size() < max_strokes
+  claim result.list() == @list() + [stroke]
 
-  Sequence { bits: @bits | (u64(stroke.bits) << (16 * @size())) }
+  longer = Sequence { bits: @bits | (u64(stroke.bits) << (16 * @size())) }
+  prove longer.size() == @size() + 1 and longer.at(@size()) == stroke by { cases @size() }
+  prove every i in 0..max_strokes {
+    if i < @size() { longer.at(i) == @at(i) }
+  } by bits
+
+  longer
 }
 
 pub fn Sequence.first(self, count: StrokeCount) -> Sequence {
-  Sequence { bits: @bits & lanes(count) }
+  claim result.list() == @list()[..min(count, @size())]
+
+  front = Sequence { bits: @bits & lanes(count) }
+  prove front.size() == min(count, @size()) by bits
+  prove every i in 0..max_strokes {
+    if i < front.size() { front.at(i) == @at(i) }
+  } by {
+    cases count
+  }
+
+  front
 }
 
 pub fn Sequence.after(self, count: StrokeCount) -> Sequence {
+  claim result.list() == @list()[min(count, @size())..]
+
   Sequence { bits: if count == max_strokes { 0 } else { @bits >> (16 * count) } }
+}
+
+pub spec fn Sequence.list(self) -> [Stroke] {
+  claim result.size == @size() and every i in 0..@size() { result[i] == @at(i) }
+
+  range_list(0, @size()).map(i => @at(i))
 }
 
 // Returns a mask of the first few strokes of a word.
