@@ -3,7 +3,7 @@
 import ./audit { Conflict }
 import ./notation { ParseError }
 import ./pattern { Pattern }
-import ./stroke { Sequence, StrokeCount, lanes }
+import ./stroke { Sequence, StrokeCount }
 import ./trigger { Condition, Context, Trigger }
 
 pub data Binding<Command: Plain> { trigger: Trigger, command: Command }
@@ -84,11 +84,9 @@ pub fn Keymap.audit(self) -> List<Conflict> { audit.conflicts_in(self) }
 // far as both go. Longer bindings rank first, so this one pass finds a binding to wait for, or else
 // one for all of the strokes, or else one for the most of them.
 internal fn Keymap.best(self, strokes: Sequence, context: Context, longest: StrokeCount) -> Size? {
-  typed = lanes(strokes.size())
   for entry in @rows[row_of(strokes.bits)] {
     trigger = entry.trigger
-    wrong =
-      (trigger.pattern.differences(strokes.bits) & typed) | trigger.condition.differences(context)
+    wrong = trigger.pattern.differences(strokes) | trigger.condition.differences(context)
     if wrong == 0 and trigger.pattern.size <= longest { return entry.position }
   }
 

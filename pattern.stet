@@ -1,7 +1,9 @@
 // The strokes that a binding listens for, as a value and a mask over a Sequence's word.
 
+part proofs/pattern
+
 import ./notation { ParseError }
-import ./stroke { Key, Modifiers, Sequence, Stroke, lanes, max_strokes }
+import ./stroke { Key, Modifiers, Sequence, Stroke, lane, lanes, max_strokes }
 
 // What a pattern asks of one stroke. A modifier key that's in none of the three sets has to be up.
 pub data Step {
@@ -39,6 +41,8 @@ pub type PatternSize = Int where 1 <= it <= max_strokes
 const left_modifiers: u64 = 0x0f00_0f00_0f00_0f00
 
 pub fn Pattern.new(step: Step) -> Pattern {
+  claim result.size == 1 and result.at(0) == step
+
   either = step.either & 0x0f
   tested = ~(step.ignored | (either << 4))
   Pattern {
@@ -56,9 +60,19 @@ pub fn Pattern.parse(text: Str) -> Pattern fails ParseError { notation.parse_pat
 // Returns this pattern with one more step at its end.
 pub fn Pattern.then(self, step: Step) -> Pattern {
   require @size < max_strokes
+  claim result.size == @size + 1 and result.at(@size) == step
+  claim every i in 0..max_strokes {
+    if i < @size { result.at(i) == @at(i) }
+  }
 
   last = Pattern(step)
   offset = 16 * @size
+  proof {
+    lane_is_added(@value, last.value, @size)
+    lane_is_added(@mask, last.mask, @size)
+    lane_is_added(@either, last.either, @size)
+  }
+
   Pattern {
     value: @value | (last.value << offset),
     mask: @mask | (last.mask << offset),
@@ -70,26 +84,66 @@ pub fn Pattern.then(self, step: Step) -> Pattern {
 pub fn Pattern.at(self, index: Int) -> Step {
   require 0 <= index < @size
 
-  offset = 16 * index
-  left = u8.wrap(@either >> (offset + 8)) & 0x0f
-  either = left | (left << 4)
+  unpack(lane(@value, index), lane(@mask, index), lane(@either, index))
+}
+
+fn unpack(value: u16, mask: u16, either: u16) -> Step {
+  proved require (value & ~mask) == 0
+
+  left = u8(either >> 8) & 0x0f
+  pairs = left | (left << 4)
   Step {
-    key: Key.of(u8.wrap(@value >> offset)),
-    held: u8.wrap(@value >> (offset + 8)) & ~either,
-    either,
-    ignored: ~(u8.wrap(@mask >> (offset + 8)) | either),
+    key: Key.of(value & 0xff),
+    held: u8(value >> 8) & ~pairs,
+    either: pairs,
+    ignored: ~(u8(mask >> 8) | pairs),
   }
 }
 
 // Whether these are exactly as many strokes as the pattern has steps, and each fits its step.
 pub fn Pattern.matches(self, strokes: Sequence) -> Bool {
-  strokes.size() == @size and @differences(strokes.bits) == 0
+  claim result == (strokes.size() == @size and @agrees_with(strokes))
+
+  strokes.size() == @size and @differences(strokes) == 0
 }
 
-// Returns the bits of a word that are tested and wrong.
-internal fn Pattern.differences(self, word: u64) -> u64 { (@fold(word) ^ @value) & @mask }
+// Returns the bits of these strokes that are tested and wrong.
+internal fn Pattern.differences(self, strokes: Sequence) -> u64 {
+  claim (result == 0) == @agrees_with(strokes) by {
+    lane_agrees(self, strokes, result, 0)
+    lane_agrees(self, strokes, result, 1)
+    lane_agrees(self, strokes, result, 2)
+    lane_agrees(self, strokes, result, 3)
+    zero_by_lanes(result)
+    unfold @agrees_with(strokes) 1
+  }
 
-internal fn Pattern.fold(self, word: u64) -> u64 { word | ((word >> 4) & @either) }
+  folded = strokes.bits | ((strokes.bits >> 4) & @either)
+  (folded ^ @value) & @mask & lanes(strokes.size())
+}
+
+// Whether each stroke fits its step, as far as there are both.
+pub spec fn Pattern.agrees_with(self, strokes: Sequence) -> Bool {
+  opaque
+  every i in 0..max_strokes {
+    if i < @size and i < strokes.size() { @at(i).accepts(strokes.at(i)) }
+  }
+}
+
+// What a step means, one modifier key at a time.
+pub spec fn Step.accepts(self, stroke: Stroke) -> Bool {
+  opaque
+  down = stroke.modifiers()
+  (@key is none or @key == stroke.key()) and every k in 0..8 {
+    if has_bit(@held, k) {
+      has_bit(down, k)
+    } else if has_bit(@either, k) {
+      has_bit(down, k % 4) or has_bit(down, k % 4 + 4)
+    } else {
+      has_bit(@ignored, k) or not has_bit(down, k)
+    }
+  }
+}
 
 // Tests the lowest lane of a value and a mask.
 fn is_key_or_wildcard(value: u64, mask: u64) -> Bool {

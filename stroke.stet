@@ -86,7 +86,7 @@ pub fn Sequence.is_empty(self) -> Bool { @bits == 0 }
 pub fn Sequence.at(self, index: Int) -> Stroke {
   require 0 <= index < @size()
 
-  Stroke { bits: u16.wrap(@bits >> (16 * index)) }
+  Stroke { bits: lane(@bits, index) }
 }
 
 // Returns this sequence with one more stroke at its end.
@@ -127,6 +127,12 @@ pub spec fn Sequence.list(self) -> [Stroke] {
   claim result.size == @size() and every i in 0..@size() { result[i] == @at(i) }
 
   range_list(0, @size()).map(i => @at(i))
+}
+
+internal fn lane(word: u64, index: Int) -> u16 {
+  require 0 <= index < max_strokes
+
+  u16.wrap(word >> (16 * index))
 }
 
 // Returns a mask of the first few strokes of a word.

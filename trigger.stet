@@ -9,7 +9,11 @@ pub type Context = u64
 // The flags that have to be on, and those that have to be off. The rest are ignored.
 pub data Condition { on: Context = 0, off: Context = 0 } where (on & off) == 0
 
-pub fn Condition.holds(self, context: Context) -> Bool { @differences(context) == 0 }
+pub fn Condition.holds(self, context: Context) -> Bool {
+  claim result == ((context & @on) == @on and (context & @off) == 0)
+
+  @differences(context) == 0
+}
 
 // Returns the flags that are tested and wrong.
 internal fn Condition.differences(self, context: Context) -> u64 { (context ^ @on) & @mask() }
