@@ -1,9 +1,11 @@
 // An application's bindings, indexed so that a lookup only tries the few that begin the right way.
 
+part proofs/keymap
+
 import ./audit { Conflict }
 import ./notation { ParseError }
 import ./pattern { Pattern }
-import ./stroke { Sequence, StrokeCount }
+import ./stroke { Sequence, StrokeCount, lanes }
 import ./trigger { Condition, Context, Trigger }
 
 pub data Binding<Command: Plain> { trigger: Trigger, command: Command }
@@ -17,11 +19,7 @@ pub type Keymap<Command: Plain> {
   // first. A binding is in every row that it fits, so that a lookup never has two rows to merge.
   rows: List<List<Entry>>,
 } where rows.size == row_count
-  claim every row in @rows {
-    every entry in row {
-      entry.position < @bindings.size and entry.trigger == @bindings[entry.position].trigger
-    }
-  }
+  claim every index in 0..@rows.size { is_row(@rows[index], index, @triggers()) }
 
 // It has its own copy of the trigger, so that a row is read straight through.
 type Entry { trigger: Trigger, position: Size }
@@ -30,21 +28,48 @@ const rows_per_key = 16
 const row_count = 256 * rows_per_key
 
 pub fn Keymap.new() -> Keymap<Command> {
+  claim result.bindings.is_empty()
+
   Keymap { bindings: [], rows: List.filled(row_count, List<Entry>()) }
 }
 
 // Adds a binding for a pattern in the form that Pattern.parse reads, such as "Ctrl+K Ctrl+C".
 pub fn Keymap.bind(edit self, pattern: Str, command: Command, condition: Condition = Condition {})
     fails ParseError {
+  claim if fails { identical(self, old self) }
+
   @add(Trigger { pattern: Pattern.parse(pattern), condition }, command)
 }
 
 pub fn Keymap.add(edit self, trigger: Trigger, command: Command) {
+  claim identical(@bindings, old @bindings + [Binding { trigger, command }])
+
+  spec before = @triggers()
   entry = Entry { trigger, position: @bindings.size }
   @bindings.push(Binding { trigger, command })
   (first, end) = rows_to_try(trigger.pattern)
+  prove @triggers() == before + [trigger]
   for row in first..end {
-    if belongs_in(trigger.pattern, u64(row)) { insert_ranked(edit @rows[row], entry) }
+    invariant @rows.size == row_count
+    invariant every index in 0..row_count {
+      if index < row and belongs_in(trigger.pattern, u64(index)) {
+        is_row(@rows[index], index, before + [trigger])
+      } else {
+        is_row(@rows[index], index, before)
+      }
+    }
+
+    if belongs_in(trigger.pattern, u64(row)) {
+      spec was = @rows[row]
+      insert_ranked(edit @rows[row], entry)
+      proof row_gains(was, @rows[row], row, before, entry)
+    }
+  }
+
+  prove every index in 0..row_count { is_row(@rows[index], index, before + [trigger]) } by {
+    if not belongs_in(trigger.pattern, u64(index)) {
+      row_is_kept(@rows[index], index, before, trigger)
+    }
   }
 }
 
@@ -59,6 +84,11 @@ fn belongs_in(pattern: Pattern, row: u64) -> Bool {
 
 // Returns a range that has all of the rows that a pattern belongs in.
 fn rows_to_try(pattern: Pattern) -> (Int, Int) {
+  claim 0 <= result.0 <= result.1 <= row_count
+  claim every row in 0..row_count {
+    if belongs_in(pattern, u64(row)) { result.0 <= row < result.1 }
+  }
+
   if (pattern.mask & 0xff) == 0 { return (0, row_count) }
   first = Int(pattern.value & 0xff) * rows_per_key
   (first, first + rows_per_key)
@@ -66,12 +96,21 @@ fn rows_to_try(pattern: Pattern) -> (Int, Int) {
 
 // The new entry goes before its equals, which is how the one added last wins a tie.
 fn insert_ranked(edit row: List<Entry>, entry: Entry) {
+  claim any at in 0..=(old row).size { is_inserted(old row, row, entry, at) }
+
   specificity = entry.trigger.specificity()
   row.insert(row.partition_point(other => other.trigger.specificity() > specificity), entry)
 }
 
 // Returns the position of the binding that wins for exactly these strokes, if any matches them.
 pub fn Keymap.find(self, strokes: Sequence, context: Context) -> Size? {
+  claim never allocates
+  claim if result is some(position) {
+    @wins(position, strokes, context)
+  } else {
+    every binding in @bindings { not binding.trigger.matches(strokes, context) }
+  }
+
   position = try @best(strokes, context, strokes.size())
   if @bindings[position].trigger.pattern.size == strokes.size() { position } else { none }
 }
@@ -84,11 +123,60 @@ pub fn Keymap.audit(self) -> List<Conflict> { audit.conflicts_in(self) }
 // far as both go. Longer bindings rank first, so this one pass finds a binding to wait for, or else
 // one for all of the strokes, or else one for the most of them.
 internal fn Keymap.best(self, strokes: Sequence, context: Context, longest: StrokeCount) -> Size? {
-  for entry in @rows[row_of(strokes.bits)] {
-    trigger = entry.trigger
-    wrong = trigger.pattern.differences(strokes) | trigger.condition.differences(context)
-    if wrong == 0 and trigger.pattern.size <= longest { return entry.position }
+  proved require longest == 0 or not strokes.is_empty()
+  claim if result is some(position) {
+    position < @bindings.size
+      and is_candidate(@bindings[position].trigger, strokes, context, longest)
   }
 
+  claim every other, binding in @bindings {
+    if is_candidate(binding.trigger, strokes, context, longest) {
+      result is some(position)
+        and is_at_least(@bindings[position].trigger, position, binding.trigger, other)
+    }
+  }
+
+  row = @rows[row_of(strokes.bits)]
+  for at, entry in row {
+    invariant every i in 0..at { not is_candidate(row[i].trigger, strokes, context, longest) }
+
+    trigger = entry.trigger
+    wrong = trigger.pattern.differences(strokes) | trigger.condition.differences(context)
+    if wrong == 0 and trigger.pattern.size <= longest {
+      proof first_is_best(row, @triggers(), strokes, context, longest, at)
+      return entry.position
+    }
+  }
+
+  proof first_is_best(row, @triggers(), strokes, context, longest, row.size)
   none
 }
+
+// The binding matches, and any other that does is less specific, or as specific and older.
+pub spec fn Keymap.wins(self, position: Int, strokes: Sequence, context: Context) -> Bool {
+  0 <= position < @bindings.size
+    and @bindings[position].trigger.matches(strokes, context)
+    and every other, binding in @bindings {
+      if binding.trigger.matches(strokes, context) {
+        is_at_least(@bindings[position].trigger, position, binding.trigger, other)
+      }
+    }
+}
+
+pub spec fn is_at_least(a: Trigger, a_position: Int, b: Trigger, b_position: Int) -> Bool {
+  a.specificity() > b.specificity()
+    or (a.specificity() == b.specificity() and a_position >= b_position)
+}
+
+pub spec fn is_candidate(
+  trigger: Trigger,
+  strokes: Sequence,
+  context: Context,
+  longest: Int,
+) -> Bool {
+  trigger.pattern.size <= longest
+    and trigger.pattern.agrees_with(strokes)
+    and trigger.condition.holds(context)
+}
+
+internal spec fn Keymap.triggers(self) -> [Trigger] { @bindings.map(binding => binding.trigger) }

@@ -29,6 +29,8 @@ pub fn Trigger.matches(self, strokes: Sequence, context: Context) -> Bool {
 // A higher number is more specific. Its bytes, from the top, count the strokes, the named keys, the
 // context flags and how strict the modifiers are.
 pub fn Trigger.specificity(self) -> u32 {
+  claim result / 0x100_0000 == @pattern.size
+
   keys = (@pattern.mask & 0x0001_0001_0001_0001).count_ones()
   flags = @condition.mask().count_ones()
 
@@ -36,6 +38,11 @@ pub fn Trigger.specificity(self) -> u32 {
   // than "left Ctrl, whatever the right one does", so it counts 1.
   modifiers =
     2 * (@pattern.mask & 0xff00_ff00_ff00_ff00).count_ones() - @pattern.either.count_ones()
+
+  prove 0 <= modifiers <= 128 by {
+    prove @pattern.either.count_ones()
+      <= (@pattern.mask & 0xff00_ff00_ff00_ff00).count_ones() by bits
+  }
 
   u32((@pattern.size << 24) + (keys << 16) + (flags << 8) + modifiers)
 }
