@@ -37,6 +37,8 @@ Conflict is Shown {
 }
 
 pub fn conflicts_in<Command: Plain>(keymap: Keymap<Command>) -> List<Conflict> {
+  claim every conflict in result { conflict.happens_in(keymap) }
+
   triggers = keymap.bindings.map(binding => binding.trigger)
   var conflicts = List<Conflict>()
   for binding, own in triggers {
@@ -51,7 +53,9 @@ pub fn conflicts_in<Command: Plain>(keymap: Keymap<Command>) -> List<Conflict> {
     for winner, other in triggers {
       if not may_overlap(own, other) { continue }
       if other.pattern.size > own.pattern.size {
-        input = find_input([own, other], betters(triggers, winner) + rivals) else continue
+        var unwanted = betters(triggers, winner)
+        unwanted.extend(rivals)
+        input = find_input([own, other], unwanted) else continue
         conflicts.push(confirmed(keymap, :prefix, binding, winner, input))
       } else if winner > binding and other.specificity() == own.specificity() {
         input = find_input([own, other], betters(triggers, winner)) else continue
@@ -76,7 +80,8 @@ fn confirmed<Command: Plain>(
   conflict
 }
 
-fn Conflict.happens_in<Command: Plain>(self, keymap: Keymap<Command>) -> Bool {
+// Whether the conflict's strokes and context do to these bindings what its kind says.
+pub fn Conflict.happens_in<Command: Plain>(self, keymap: Keymap<Command>) -> Bool {
   if @binding == @winner or keymap.find(@strokes, @context) != @winner { return false }
   own = (keymap.bindings.get(@binding) else return false).trigger
   other = (keymap.bindings.get(@winner) else return false).trigger

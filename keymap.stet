@@ -117,7 +117,11 @@ pub fn Keymap.find(self, strokes: Sequence, context: Context) -> Size? {
 
 // Lists the conflicts, in the order of the bindings that suffer from them. A hidden binding has
 // just one, and any other has one for each binding that it loses a tie to or has to wait for.
-pub fn Keymap.audit(self) -> List<Conflict> { audit.conflicts_in(self) }
+pub fn Keymap.audit(self) -> List<Conflict> {
+  claim every conflict in result { conflict.happens_in(self) }
+
+  audit.conflicts_in(self)
+}
 
 // Returns the position of the best binding of at most `longest` strokes that agrees with these as
 // far as both go. Longer bindings rank first, so this one pass finds a binding to wait for, or else

@@ -57,7 +57,7 @@ pub fn may_overlap(a: Trigger, b: Trigger) -> Bool {
 
 // Completes a guess so that it's outside every zone.
 fn escape(zones: [Zone], guess: Guess) -> Answer {
-  // Each call decides another bit, so there are at most 129 levels.
+  claim terminates
   decreases (~guess.known.strokes, ~guess.known.context)
 
   near = zones.filter(zone => not zone.excludes(guess))
@@ -70,10 +70,18 @@ fn escape(zones: [Zone], guess: Guess) -> Answer {
   }
 
   bit = open.lowest()
+  prove not bit.is_empty() and bit.intersection(guess.known).is_empty() by {
+    lowest_is_new(open, guess.known)
+  }
+
   away = tightest.mask.without(tightest.value)
   var causes = Bits {}
   for values in [away, bit.without(away)] {
-    answer = escape(near, guess.decide(bit, values))
+    next = guess.decide(bit, values)
+    proof knows_more(guess.known, bit, next.known)
+
+    // allow(deep-input): each level decides one more of the 128 bits.
+    answer = escape(near, next)
 
     // If this bit had no part in a dead end, its other value leads to the same one. Without that
     // test, each unrelated binding could double the time.
@@ -122,6 +130,8 @@ fn Zone.excludes(self, guess: Guess) -> Bool {
 
 // The undecided bits that could still take the guess out of the zone.
 fn Zone.open_bits(self, guess: Guess) -> Bits {
+  claim result.intersection(guess.known).is_empty()
+
   down = guess.values.strokes
   unmet = @either & ~(down | (down >> 4))
   @exact_bits().union(Bits { strokes: unmet | (unmet <<% 4) }).without(guess.known)
@@ -146,4 +156,15 @@ fn Bits.count(self) -> Int { @strokes.count_ones() + @context.count_ones() }
 fn Bits.lowest(self) -> Bits {
   if @strokes != 0 { return Bits { strokes: @strokes & (0 -% @strokes) } }
   Bits { context: @context & (0 -% @context) }
+}
+
+proof fn lowest_is_new(open: Bits, known: Bits) {
+  require not open.is_empty(), open.intersection(known).is_empty()
+  claim not open.lowest().is_empty() and open.lowest().intersection(known).is_empty()
+}
+
+proof fn knows_more(before: Bits, bit: Bits, after: Bits) {
+  require not bit.is_empty(), bit.intersection(before).is_empty(), after == before.union(bit)
+  claim ~after.strokes < ~before.strokes
+    or (after.strokes == before.strokes and ~after.context < ~before.context)
 }
