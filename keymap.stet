@@ -50,7 +50,8 @@ pub fn Keymap.add(edit self, trigger: Trigger, command: Command) {
   (first, end) = rows_to_try(trigger.pattern)
   prove @triggers() == before + [trigger]
   for row in first..end {
-    invariant @rows.size == row_count
+    // Each row that's done has gained the new trigger if it belongs there, and the rest are as they
+    // were.
     invariant every index in 0..row_count {
       if index < row and belongs_in(trigger.pattern, u64(index)) {
         is_row(@rows[index], index, before + [trigger])
@@ -66,11 +67,7 @@ pub fn Keymap.add(edit self, trigger: Trigger, command: Command) {
     }
   }
 
-  prove every index in 0..row_count { is_row(@rows[index], index, before + [trigger]) } by {
-    if not belongs_in(trigger.pattern, u64(index)) {
-      row_is_kept(@rows[index], index, before, trigger)
-    }
-  }
+  prove every index in 0..row_count { is_row(@rows[index], index, before + [trigger]) }
 }
 
 // Returns the row for the first stroke of a word. It's the key, and then a bit for each modifier.
@@ -142,8 +139,6 @@ internal fn Keymap.best(self, strokes: Sequence, context: Context, longest: Stro
 
   row = @rows[row_of(strokes.bits)]
   for at, entry in row {
-    invariant every i in 0..at { not is_candidate(row[i].trigger, strokes, context, longest) }
-
     trigger = entry.trigger
     wrong = trigger.pattern.differences(strokes) | trigger.condition.differences(context)
     if wrong == 0 and trigger.pattern.size <= longest {
@@ -152,6 +147,7 @@ internal fn Keymap.best(self, strokes: Sequence, context: Context, longest: Stro
     }
   }
 
+  // Every binding that could fit is in this row, so none does.
   proof first_is_best(row, @triggers(), strokes, context, longest, row.size)
   none
 }

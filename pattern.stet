@@ -114,8 +114,6 @@ internal fn Pattern.differences(self, strokes: Sequence) -> u64 {
     lane_agrees(self, strokes, result, 1)
     lane_agrees(self, strokes, result, 2)
     lane_agrees(self, strokes, result, 3)
-    zero_by_lanes(result)
-    unfold @agrees_with(strokes) 1
   }
 
   folded = strokes.bits | ((strokes.bits >> 4) & @either)

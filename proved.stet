@@ -19,6 +19,8 @@ pub fn session(events: [Event]) -> (List<Stroke>, Matcher) {
   var matcher = Matcher(), out = List<Stroke>()
   for done, event in events {
     invariant out + matcher.held.list() == pressed(events[..done])
+
+    // So the push has room.
     invariant matcher.held.size() < max_strokes
 
     if event.stroke is some(stroke) { matcher.push(stroke) }

@@ -95,7 +95,7 @@ pub fn Sequence.then(self, stroke: Stroke) -> Sequence {
   claim result.list() == @list() + [stroke]
 
   longer = Sequence { bits: @bits | (u64(stroke.bits) << (16 * @size())) }
-  prove longer.size() == @size() + 1 and longer.at(@size()) == stroke by { cases @size() }
+  prove longer.size() == @size() + 1 and longer.at(@size()) == stroke
   prove every i in 0..max_strokes {
     if i < @size() { longer.at(i) == @at(i) }
   } by bits

@@ -34,19 +34,11 @@ proof fn row_gains(before: [Entry], after: [Entry], index: Int, triggers: [Trigg
   claim is_row(after, index, triggers + [entry.trigger])
 }
 
-proof fn row_is_kept(row: [Entry], index: Int, triggers: [Trigger], trigger: Trigger) {
-  require 0 <= index < row_count,
-    is_row(row, index, triggers),
-    not belongs_in(trigger.pattern, u64(index))
-  claim is_row(row, index, triggers + [trigger])
-}
-
 proof fn row_is_right(pattern: Pattern, strokes: Sequence) {
   require not strokes.is_empty(), pattern.agrees_with(strokes)
   claim belongs_in(pattern, row_of(strokes.bits))
 
   prove pattern.differences(strokes) == 0
-  prove (lanes(strokes.size()) & 0xffff) == 0xffff by { cases strokes.size() }
 
   first_lane_fits(strokes.bits, pattern.value, pattern.mask, pattern.either, lanes(strokes.size()))
 }

@@ -7,14 +7,7 @@ proof fn lane_is_added(word: u64, last: u64, size: Int) {
   claim lane(word | (last <<% (16 * size)), size) == lane(last, 0) by { cases size }
   claim every i in 0..max_strokes {
     if i < size { lane(word | (last <<% (16 * size)), i) == lane(word, i) }
-  } by {
-    cases size
   }
-}
-
-proof fn zero_by_lanes(word: u64) {
-  claim (word == 0)
-    == (lane(word, 0) == 0 and lane(word, 1) == 0 and lane(word, 2) == 0 and lane(word, 3) == 0)
 }
 
 spec fn lane_differences(bits: u16, value: u16, mask: u16, either: u16) -> u16 {
@@ -36,23 +29,19 @@ proof fn unpacked_accepts(stroke: Stroke, value: u16, mask: u16, either: u16) {
 
 proof fn lanes_are_valid(pattern: Pattern, i: Int) {
   require 0 <= i < max_strokes
-  claim is_lane(lane(pattern.value, i), lane(pattern.mask, i), lane(pattern.either, i)) by {
-    cases i
-  }
+  claim is_lane(lane(pattern.value, i), lane(pattern.mask, i), lane(pattern.either, i))
 
-  claim if i >= pattern.size { lane(pattern.mask, i) == 0 } by { cases i }
+  claim if i >= pattern.size { lane(pattern.mask, i) == 0 }
 }
 
 proof fn lane_of_differences(bits: u64, value: u64, mask: u64, either: u64, size: Int, i: Int) {
   require 0 <= i < max_strokes, 0 <= size <= max_strokes, (either & ~left_modifiers) == 0
   claim lane(((bits | ((bits >> 4) & either)) ^ value) & mask & lanes(size), i)
-      == if i < size {
-        lane_differences(lane(bits, i), lane(value, i), lane(mask, i), lane(either, i))
-      } else {
-        0
-      } by {
-    cases i
-  }
+    == if i < size {
+      lane_differences(lane(bits, i), lane(value, i), lane(mask, i), lane(either, i))
+    } else {
+      0
+    }
 }
 
 proof fn lane_agrees(pattern: Pattern, strokes: Sequence, differences: u64, i: Int) {
