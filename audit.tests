@@ -130,3 +130,18 @@ test "typing a conflict's strokes shows the conflict" (seed: Int, has_modifier: 
     expect matcher.flush(keymap, found.context) == :command(found.winner, found.strokes)
   }
 }
+
+test "a conflict that doesn't happen isn't confirmed" {
+  var keymap = Keymap<Int>()
+  for i, pattern in ["A", "A", "B", "B C", "*"] { keymap.bind(pattern, i) }
+  expect conflict(:hidden, 0, 1, "A", 0).happens_in(keymap)
+  expect conflict(:prefix, 2, 3, "B C", 0).happens_in(keymap)
+  expect not each(
+    conflict(:hidden, 1, 0, "A", 0),
+    conflict(:hidden, 1, 1, "A", 0),
+    conflict(:hidden, 2, 1, "A", 0),
+    conflict(:hidden, 9, 1, "A", 0),
+    conflict(:tie, 4, 1, "A", 0),
+    conflict(:prefix, 4, 3, "B C", 0),
+  ).happens_in(keymap)
+}

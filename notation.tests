@@ -38,3 +38,8 @@ test "a stroke's text is a pattern for just that stroke" (pressed: Stroke) {
 test "a stroke can be made from a key's name" {
   expect Stroke.named("f1", shift) == Stroke(0x3a, shift) and Stroke.named("Shift") is none
 }
+
+test "an error's text names the part that's wrong" {
+  expect "{ParseError.unknown_key("Blue")}" == `there's no key named "Blue"`
+  expect "{ParseError.too_many_strokes}" == "a shortcut can have at most 4 strokes"
+}

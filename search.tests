@@ -73,3 +73,23 @@ test "it agrees with trying every input" (seed: Int, has_two_wanted: Bool) {
     }
   }
 }
+
+// With this many conditions there are few solutions, and finding one takes backtracking. That
+// shows a slip in the causes of a dead end, which would call a working binding hidden.
+test "it finds a context that was planted among many conditions" {
+  var rng = random.new(1)
+  for _ in 0..100 {
+    planted = u64(rng.below(1 << 16))
+    var unwanted = List<Trigger>()
+    while unwanted.size < 70 {
+      var mask: u64 = 0
+      while mask.count_ones() < 3 { mask |= u64(1) << rng.below(16) }
+      value = u64(rng.below(1 << 16))
+      condition = Condition { on: mask & value, off: mask & ~value }
+      if not condition.holds(planted) { unwanted.push(when(condition)) }
+    }
+
+    input = find_input([on("A")], unwanted) else panic("{planted} was missed")
+    expect not unwanted.any(trigger => trigger.condition.holds(input.context))
+  }
+}
