@@ -1,4 +1,7 @@
 // Finds the command that a keystroke means, among hundreds of keyboard shortcuts.
+//
+// Put the bindings in a Keymap, push each Stroke into a Matcher, and ask it for each Outcome.
+// `Keymap.audit` lists the bindings that are hidden or ambiguous.
 
 pub module
 
@@ -30,6 +33,8 @@ pub type Matcher = matcher.Matcher
 pub type Outcome<Command: Plain> = matcher.Outcome<Command>
 pub type Conflict = audit.Conflict
 pub type ConflictKind = audit.ConflictKind
+
+pub const max_strokes: Int = stroke.max_strokes
 
 pub const left_ctrl: Modifiers = stroke.left_ctrl
 pub const left_shift: Modifiers = stroke.left_shift
