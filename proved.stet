@@ -2,10 +2,9 @@
 
 must only panic explicitly
 
-import ./keymap { Keymap }
-import ./matcher { Matcher }
-import ./stroke { Stroke, max_strokes }
-import ./trigger { Context }
+// The laws use just what a caller can. If this file doesn't import shortcuts.stet, `stet prove`
+// lists the steps of Keymap.add as not proved, though it does prove them.
+import ./shortcuts { Context, Keymap, Matcher, Sequence, Stroke, Trigger, max_strokes }
 
 // A stroke, or none for a timeout. The keymap and the context may be different at each one.
 pub data Event { stroke: Stroke?, keymap: Keymap<Int>, context: Context }
@@ -55,4 +54,27 @@ fn drain(edit matcher: Matcher, event: Event, edit out: List<Stroke>) {
 spec fn pressed(events: [Event]) -> [Stroke] {
   last = events.last() else return []
   pressed(events[..events.size - 1]) + if last.stroke is some(stroke) { [stroke] } else { [] }
+}
+
+// Adds a binding, and returns who then wins an input. The new binding takes it just if it matches
+// and is at least as specific as the last winner. Otherwise the winner doesn't change.
+pub fn winner_after_adding(
+  edit keymap: Keymap<Int>,
+  trigger: Trigger,
+  strokes: Sequence,
+  context: Context,
+) -> Size? {
+  spec bindings = (old keymap).bindings
+  spec was = (old keymap).find(strokes, context)
+  spec is_outranked =
+    was is some(position) and bindings[position].trigger.specificity() > trigger.specificity()
+
+  claim if trigger.matches(strokes, context) and not is_outranked {
+    result == bindings.size
+  } else {
+    result == was
+  }
+
+  keymap.add(trigger, 0)
+  keymap.find(strokes, context)
 }
