@@ -36,7 +36,12 @@ pub fn Keymap.new() -> Keymap<Command> {
 // Adds a binding for a pattern in the form that Pattern.parse reads, such as "Ctrl+K Ctrl+C".
 pub fn Keymap.bind(edit self, pattern: Str, command: Command, condition: Condition = Condition {})
     fails ParseError {
+  claim if Pattern.parse(pattern) fails problem { fails problem }
   claim if fails { identical(self, old self) }
+  claim if Pattern.parse(pattern) returns parsed {
+    added = Binding { trigger: Trigger { pattern: parsed, condition }, command }
+    succeeds and identical(@bindings, old @bindings + [added])
+  }
 
   @add(Trigger { pattern: Pattern.parse(pattern), condition }, command)
 }

@@ -1,4 +1,4 @@
-import ./model { PlainStep, all_contexts, sequence_of, typed, winner }
+import ./model { PlainStep, PlainTrigger, all_contexts, sequence_of, typed, winner }
 import ./stroke { Key, Stroke }
 import ./worlds { World }
 
@@ -33,6 +33,13 @@ test "find wants all of a binding's strokes, and no more" {
   keymap.bind("* *", 0)
   expect keymap.find(each(Sequence(), typed("A"), typed("A B C")), 0) is none
   expect keymap.find(typed("A B"), 0) == 0
+}
+
+test "bind adds the text's pattern, with its condition and its command" (plain: PlainTrigger) {
+  trigger = plain.trigger()
+  var keymap = Keymap<Int>()
+  keymap.bind("{trigger.pattern}", 7, trigger.condition)
+  expect keymap.bindings == [Binding { trigger, command: 7 }]
 }
 
 test "a pattern that's refused adds nothing" {
