@@ -9,6 +9,34 @@ test "a step is its modifiers and then its key" {
   expect parse_step("LAlt+RAlt?+*") == Step { key: none, held: left_alt, ignored: right_alt }
 }
 
+// The bits are those of a USB keyboard's report.
+test "every name of a modifier means its own keys, on each side" {
+  (name, printed, left, right) = each(
+    ("Ctrl", "Ctrl", u8(0x01), u8(0x10)),
+    ("Control", "Ctrl", 0x01, 0x10),
+    ("Shift", "Shift", 0x02, 0x20),
+    ("Alt", "Alt", 0x04, 0x40),
+    ("Option", "Alt", 0x04, 0x40),
+    ("Meta", "Meta", 0x08, 0x80),
+    ("Cmd", "Meta", 0x08, 0x80),
+    ("Super", "Meta", 0x08, 0x80),
+    ("Win", "Meta", 0x08, 0x80),
+  )
+
+  for (form, step) in [
+    ("#+A", Step { key: 4, either: left | right }),
+    ("L#+A", Step { key: 4, held: left }),
+    ("R#+A", Step { key: 4, held: right }),
+    ("#?+A", Step { key: 4, ignored: left | right }),
+    ("L#?+A", Step { key: 4, ignored: left }),
+    ("R#?+A", Step { key: 4, ignored: right }),
+  ] {
+    text = form.replace("#", name)
+    expect parse_step(text) == step and parse_step(text.upper_ascii()) == step
+    expect step_text(step) == form.replace("#", printed)
+  }
+}
+
 test "text is printed in one order and one spelling" {
   expect "{parse_pattern("  cmd+control+esc\tshift?+* 0x87")}" == "Ctrl+Meta+Escape Shift?+* 0x87"
   expect "{sequence_of([Stroke(4, ctrl), Stroke(5)])}" == "LCtrl+RCtrl+A B"
@@ -41,5 +69,9 @@ test "a stroke can be made from a key's name" {
 
 test "an error's text names the part that's wrong" {
   expect "{ParseError.unknown_key("Blue")}" == `there's no key named "Blue"`
+  expect "{ParseError.unknown_modifier("Hyper")}" == `there's no modifier named "Hyper"`
+  expect "{ParseError.repeated_modifier("LAlt")}"
+    == `"LAlt" names a modifier key that the stroke already has`
+  expect "{ParseError.no_strokes}" == "a shortcut needs at least one stroke"
   expect "{ParseError.too_many_strokes}" == "a shortcut can have at most 4 strokes"
 }
