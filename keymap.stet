@@ -6,7 +6,7 @@ import ./audit { Conflict }
 import ./notation { ParseError }
 import ./pattern { Pattern }
 import ./stroke { Sequence, StrokeCount, lanes }
-import ./trigger { Condition, Context, Trigger }
+import ./trigger { Condition, Context, Trigger, specificity_follows_rank }
 
 pub data Binding<Command: Plain> { trigger: Trigger, command: Command }
 
@@ -169,8 +169,15 @@ pub spec fn Keymap.wins(self, position: Int, strokes: Sequence, context: Context
 }
 
 pub spec fn is_at_least(a: Trigger, a_position: Int, b: Trigger, b_position: Int) -> Bool {
-  a.specificity() > b.specificity()
-    or (a.specificity() == b.specificity() and a_position >= b_position)
+  opaque
+
+  claim result
+      == (a.specificity() > b.specificity()
+        or (a.specificity() == b.specificity() and a_position >= b_position)) by {
+    specificity_follows_rank(a, b)
+  }
+
+  a.rank() > b.rank() or (a.rank() == b.rank() and a_position >= b_position)
 }
 
 pub spec fn is_candidate(

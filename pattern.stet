@@ -87,7 +87,7 @@ pub fn Pattern.at(self, index: Int) -> Step {
   unpack(lane(@value, index), lane(@mask, index), lane(@either, index))
 }
 
-fn unpack(value: u16, mask: u16, either: u16) -> Step {
+internal fn unpack(value: u16, mask: u16, either: u16) -> Step {
   proved require (value & ~mask) == 0
 
   left = u8(either >> 8) & 0x0f

@@ -1,7 +1,9 @@
 // When a binding applies, and which of two that both apply is the more specific.
 
-import ./pattern { Pattern }
-import ./stroke { Sequence }
+part proofs/trigger
+
+import ./pattern { Pattern, Step, is_lane, lanes_are_valid, unpack }
+import ./stroke { Sequence, lane, max_strokes }
 
 // Up to 64 facts about the application, such as that it has a selection. It chooses a bit for each.
 pub type Context = u64
@@ -30,6 +32,9 @@ pub fn Trigger.matches(self, strokes: Sequence, context: Context) -> Bool {
 // context flags and how strict the modifiers are.
 pub fn Trigger.specificity(self) -> u32 {
   claim result / 0x100_0000 == @pattern.size
+  claim result / 0x1_0000 % 256 == named_keys(@pattern)
+  claim result / 0x100 % 256 == tested_flags(@condition)
+  claim result % 256 == strictness(@pattern)
 
   keys = (@pattern.mask & 0x0001_0001_0001_0001).count_ones()
   flags = @condition.mask().count_ones()
@@ -39,10 +44,53 @@ pub fn Trigger.specificity(self) -> u32 {
   modifiers =
     2 * (@pattern.mask & 0xff00_ff00_ff00_ff00).count_ones() - @pattern.either.count_ones()
 
-  prove 0 <= modifiers <= 128 by {
-    prove @pattern.either.count_ones()
-      <= (@pattern.mask & 0xff00_ff00_ff00_ff00).count_ones() by bits
+  proof {
+    steps_are_counted(@pattern)
+    flags_are_counted(@condition)
   }
 
   u32((@pattern.size << 24) + (keys << 16) + (flags << 8) + modifiers)
+}
+
+// What "more specific" means, in terms of steps and flags and not of masks. Tuples are compared
+// from the left, so each count only matters if those before it are equal.
+pub spec fn Trigger.rank(self) -> (Int, Int, Int, Int) {
+  (@pattern.size, named_keys(@pattern), tested_flags(@condition), strictness(@pattern))
+}
+
+spec fn named_keys(pattern: Pattern) -> Int {
+  opaque
+  range_list(0, pattern.size).count(i => pattern.at(i).key is not none)
+}
+
+spec fn tested_flags(condition: Condition) -> Int {
+  opaque
+  range_list(0, 64).count(k => has_bit(condition.on, k) or has_bit(condition.off, k))
+}
+
+spec fn strictness(pattern: Pattern) -> Int {
+  opaque
+  range_list(0, pattern.size).sum(i => step_strictness(pattern.at(i)))
+}
+
+spec fn step_strictness(step: Step) -> Int {
+  opaque
+
+  claim result >= 0
+
+  pair_strictness(step, 0)
+    + pair_strictness(step, 1)
+    + pair_strictness(step, 2)
+    + pair_strictness(step, 3)
+}
+
+// "Either side" counts 1, and otherwise each of a modifier's keys counts 2 unless it's ignored.
+spec fn pair_strictness(step: Step, left: Int) -> Int {
+  if has_bit(step.either, left) { return 1 }
+  2 * Int(not has_bit(step.ignored, left)) + 2 * Int(not has_bit(step.ignored, left + 4))
+}
+
+pub proof fn specificity_follows_rank(a: Trigger, b: Trigger) {
+  claim (a.specificity() > b.specificity()) == (a.rank() > b.rank())
+  claim (a.specificity() == b.specificity()) == (a.rank() == b.rank())
 }

@@ -14,7 +14,7 @@ spec fn lane_differences(bits: u16, value: u16, mask: u16, either: u16) -> u16 {
   ((bits | ((bits >> 4) & either)) ^ value) & mask
 }
 
-spec fn is_lane(value: u16, mask: u16, either: u16) -> Bool {
+internal spec fn is_lane(value: u16, mask: u16, either: u16) -> Bool {
   (value & ~mask) == 0
     and (either & ~(value & 0x0f00)) == 0
     and ((either <<% 4) & mask) == 0
@@ -27,7 +27,7 @@ proof fn unpacked_accepts(stroke: Stroke, value: u16, mask: u16, either: u16) {
     == (lane_differences(stroke.bits, value, mask, either) == 0)
 }
 
-proof fn lanes_are_valid(pattern: Pattern, i: Int) {
+internal proof fn lanes_are_valid(pattern: Pattern, i: Int) {
   require 0 <= i < max_strokes
   claim is_lane(lane(pattern.value, i), lane(pattern.mask, i), lane(pattern.either, i))
 
