@@ -2,9 +2,10 @@
 
 must only panic explicitly
 
-// The laws use just what a caller can. If this file doesn't import shortcuts.stet, `stet prove`
-// lists the steps of Keymap.add as not proved, though it does prove them.
+// If this file doesn't import shortcuts.stet, `stet prove` lists the steps of Keymap.add as not
+// proved, though it does prove them.
 import ./shortcuts { Context, Keymap, Matcher, Sequence, Stroke, Trigger, max_strokes }
+import ./trigger { special_case_ranks_higher }
 
 // A stroke, or none for a timeout. The keymap and the context may be different at each one.
 pub data Event { stroke: Stroke?, keymap: Keymap<Int>, context: Context }
@@ -77,4 +78,22 @@ pub fn winner_after_adding(
 
   keymap.add(trigger, 0)
   keymap.find(strokes, context)
+}
+
+// A binding never takes an input from a special case of itself, whichever was added first.
+pub proof fn special_case_is_never_beaten(
+  keymap: Keymap<Int>,
+  special: Size,
+  general: Size,
+  strokes: Sequence,
+  context: Context,
+) {
+  require special < keymap.bindings.size, general < keymap.bindings.size
+  require keymap.bindings[special].trigger.is_within(keymap.bindings[general].trigger)
+  require not keymap.bindings[general].trigger.is_within(keymap.bindings[special].trigger)
+  require keymap.bindings[special].trigger.matches(strokes, context)
+  claim not keymap.wins(general, strokes, context)
+  claim keymap.find(strokes, context) != general
+
+  special_case_ranks_higher(keymap.bindings[special].trigger, keymap.bindings[general].trigger)
 }

@@ -1,9 +1,9 @@
 // When a binding applies, and which of two that both apply is the more specific.
 
-part proofs/trigger
+part proofs/special_case, proofs/trigger
 
-import ./pattern { Pattern, Step, is_lane, lanes_are_valid, unpack }
-import ./stroke { Sequence, lane, max_strokes }
+import ./pattern { Pattern, Step, fits, is_lane, lanes_are_valid, matching_is_fitting, unpack }
+import ./stroke { Sequence, lane, lanes, max_strokes }
 
 // Up to 64 facts about the application, such as that it has a selection. It chooses a bit for each.
 pub type Context = u64
@@ -86,6 +86,7 @@ spec fn step_strictness(step: Step) -> Int {
 
 // "Either side" counts 1, and otherwise each of a modifier's keys counts 2 unless it's ignored.
 spec fn pair_strictness(step: Step, left: Int) -> Int {
+  opaque
   if has_bit(step.either, left) { return 1 }
   2 * Int(not has_bit(step.ignored, left)) + 2 * Int(not has_bit(step.ignored, left + 4))
 }
@@ -93,4 +94,28 @@ spec fn pair_strictness(step: Step, left: Int) -> Int {
 pub proof fn specificity_follows_rank(a: Trigger, b: Trigger) {
   claim (a.specificity() > b.specificity()) == (a.rank() > b.rank())
   claim (a.specificity() == b.specificity()) == (a.rank() == b.rank())
+}
+
+// The other trigger matches wherever this one does.
+pub spec fn Trigger.is_within(self, other: Trigger) -> Bool {
+  opaque
+  every strokes: Sequence {
+    every context: Context {
+      if @matches(strokes, context) { other.matches(strokes, context) }
+    }
+  }
+}
+
+// This is judged by what the two match, so it doesn't depend on how a rank is counted.
+pub proof fn special_case_ranks_higher(special: Trigger, general: Trigger) {
+  require special.is_within(general), special != general
+  claim special.rank() > general.rank()
+
+  pattern_is_narrower(special, general)
+  condition_is_narrower(special, general)
+  if special.pattern != general.pattern {
+    narrower_pattern_counts_more(special.pattern, general.pattern)
+  }
+
+  narrower_condition_counts_more(special.condition, general.condition)
 }

@@ -64,3 +64,44 @@ proof fn lane_agrees(pattern: Pattern, strokes: Sequence, differences: u64, i: I
     )
   }
 }
+
+// The exact bits are right, and each "either side" has a key down.
+internal spec fn fits(bits: u64, pattern: Pattern) -> Bool {
+  ((bits ^ pattern.value) & pattern.mask & ~pattern.either) == 0
+    and (pattern.either & ~(bits | (bits >> 4))) == 0
+}
+
+internal proof fn matching_is_fitting(pattern: Pattern, strokes: Sequence) {
+  require strokes.size() >= pattern.size
+  claim pattern.agrees_with(strokes) == fits(strokes.bits, pattern)
+
+  prove (pattern.mask & ~lanes(strokes.size())) == 0 by { more_lanes(pattern.size, strokes.size()) }
+  prove (pattern.differences(strokes) == 0) == fits(strokes.bits, pattern) by {
+    folding_is_fitting(
+      strokes.bits,
+      strokes.bits >> 4,
+      pattern.value,
+      pattern.mask,
+      pattern.either,
+      lanes(strokes.size()),
+    )
+  }
+}
+
+internal proof fn more_lanes(few: Int, many: Int) {
+  require 0 <= few <= many <= max_strokes
+  claim (lanes(few) & ~lanes(many)) == 0
+}
+
+proof fn folding_is_fitting(
+  bits: u64,
+  rights: u64,
+  value: u64,
+  mask: u64,
+  either: u64,
+  typed: u64,
+) {
+  require (either & ~value) == 0, (value & ~mask) == 0, (mask & ~typed) == 0
+  claim ((((bits | (rights & either)) ^ value) & mask & typed) == 0)
+    == (((bits ^ value) & mask & ~either) == 0 and (either & ~(bits | rights)) == 0) by bits
+}
