@@ -4,6 +4,8 @@
 // bits that an unwanted trigger tests. This is satisfiability, so a keymap that's built as a puzzle
 // can take exponential time.
 
+part proofs/search
+
 import ./stroke { Sequence }
 import ./trigger { Context, Trigger }
 
@@ -14,9 +16,11 @@ type Bits { strokes: u64 = 0, context: u64 = 0 }
 
 // A partly decided input. A bit that isn't known has the value 0.
 type Guess { known: Bits = Bits {}, values: Bits = Bits {} }
+  claim @values.without(@known).is_empty()
 
 // Inputs that the search has to stay out of. `either` means what it does in a Pattern.
 type Zone { value: Bits, mask: Bits, either: u64 = 0 }
+  claim (@either & 0xf0ff_f0ff_f0ff_f0ff) == 0 and (@either & ~@mask.strokes) == 0
 
 // A dead end comes with the bits that caused it.
 type Answer = found(Bits) | dead_end(Bits)
@@ -57,15 +61,19 @@ pub fn may_overlap(a: Trigger, b: Trigger) -> Bool {
 
 // Completes a guess so that it's outside every zone.
 fn escape(zones: [Zone], guess: Guess) -> Answer {
+  claim if result is :found(bits) { guess.allows(bits) and not is_covered(zones, bits) }
+  claim if result is :dead_end(cause) { is_dead_end(zones, guess, cause) }
   claim terminates
   decreases (~guess.known.strokes, ~guess.known.context)
 
   near = zones.filter(zone => not zone.excludes(guess))
+  proof only_near_zones_matter(zones, near, guess)
 
   // The zone with the fewest ways out comes first, so that forced moves are made before free ones.
   tightest = near.min_by(zone => zone.open_bits(guess).count()) else return :found(guess.values)
   open = tightest.open_bits(guess)
   if open.is_empty() {
+    proof no_way_out(zones, tightest, guess)
     return :dead_end(tightest.read_bits().intersection(guess.known))
   }
 
@@ -76,7 +84,22 @@ fn escape(zones: [Zone], guess: Guess) -> Answer {
 
   away = tightest.mask.without(tightest.value)
   var causes = Bits {}
-  for values in [away, bit.without(away)] {
+  spec var first_cause = Bits {}
+  spec var last_cause = Bits {}
+  for tried, values in [away, bit.without(away)] {
+    invariant causes == first_cause.union(last_cause)
+    invariant if tried == 0 {
+      first_cause == Bits {}
+    } else {
+      is_dead_end(near, guess.decide(bit, away), first_cause)
+    }
+
+    invariant if tried < 2 {
+      last_cause == Bits {}
+    } else {
+      is_dead_end(near, guess.decide(bit, bit.without(away)), last_cause)
+    }
+
     next = guess.decide(bit, values)
     proof knows_more(guess.known, bit, next.known)
 
@@ -87,11 +110,15 @@ fn escape(zones: [Zone], guess: Guess) -> Answer {
     // test, each unrelated binding could double the time.
     if answer is :dead_end(cause) and not cause.intersection(bit).is_empty() {
       causes = causes.union(cause)
+      spec first_cause = if tried == 0 { cause } else { first_cause }
+      spec last_cause = if tried == 1 { cause } else { last_cause }
     } else {
+      proof answer_carries_over(near, guess, bit, values, answer)
       return answer
     }
   }
 
+  proof both_ways_are_dead(near, guess, open, away, first_cause, last_cause)
   :dead_end(causes.without(bit))
 }
 
@@ -156,15 +183,4 @@ fn Bits.count(self) -> Int { @strokes.count_ones() + @context.count_ones() }
 fn Bits.lowest(self) -> Bits {
   if @strokes != 0 { return Bits { strokes: @strokes & (0 -% @strokes) } }
   Bits { context: @context & (0 -% @context) }
-}
-
-proof fn lowest_is_new(open: Bits, known: Bits) {
-  require not open.is_empty(), open.intersection(known).is_empty()
-  claim not open.lowest().is_empty() and open.lowest().intersection(known).is_empty()
-}
-
-proof fn knows_more(before: Bits, bit: Bits, after: Bits) {
-  require not bit.is_empty(), bit.intersection(before).is_empty(), after == before.union(bit)
-  claim ~after.strokes < ~before.strokes
-    or (after.strokes == before.strokes and ~after.context < ~before.context)
 }
