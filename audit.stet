@@ -95,6 +95,7 @@ pub fn Conflict.happens_in<Command: Plain>(self, keymap: Keymap<Command>) -> Boo
 // Returns the triggers that may take an input away from the one at this position.
 fn betters(triggers: [Trigger], position: Size) -> List<Trigger> {
   require position < triggers.size
+  claim every other in result { other.pattern.size == triggers[position].pattern.size }
 
   own = triggers[position]
   var found = List<Trigger>()

@@ -4,10 +4,11 @@
 // bits that an unwanted trigger tests. This is satisfiability, so a keymap that's built as a puzzle
 // can take exponential time.
 
-part proofs/search
+part proofs/search, proofs/zones
 
-import ./stroke { Sequence }
-import ./trigger { Context, Trigger }
+import ./pattern { fits_masks, matching_is_fitting, more_lanes }
+import ./stroke { Sequence, StrokeCount, lanes, max_strokes }
+import ./trigger { Context, Trigger, low_bits }
 
 pub data Input { strokes: Sequence, context: Context }
 
@@ -25,36 +26,114 @@ type Zone { value: Bits, mask: Bits, either: u64 = 0 }
 // A dead end comes with the bits that caused it.
 type Answer = found(Bits) | dead_end(Bits)
 
+// Whether the trigger matches the first of the input's strokes, in its context.
+pub spec fn Input.begins_with(self, trigger: Trigger) -> Bool {
+  opaque
+  trigger.matches(@strokes.first(trigger.pattern.size), @context)
+}
+
+pub spec fn Input.separates(self, wanted: [Trigger], unwanted: [Trigger]) -> Bool {
+  (every trigger in wanted { @begins_with(trigger) })
+    and every trigger in unwanted { not @begins_with(trigger) }
+}
+
 // Returns an input that all of `wanted` match and none of `unwanted` does. It has as many strokes
 // as the longest wanted trigger, and a shorter trigger is matched against the first of them.
 pub fn find_input(wanted: [Trigger], unwanted: [Trigger]) -> Input? {
-  var guess = Guess {}, zones = unwanted.map(zone_of), size = 0
-  for trigger in wanted {
+  proved require every other in unwanted {
+    any trigger in wanted { other.pattern.size <= trigger.pattern.size }
+  }
+
+  claim if result is some(input) {
+    input.separates(wanted, unwanted) and is_longest(wanted, input.strokes.size())
+  }
+
+  claim if result is none {
+    every input: Input { not input.separates(wanted, unwanted) }
+  }
+
+  var guess = Guess {}, zones = unwanted.map(zone_of), size: StrokeCount = 0
+  proof search_begins(guess, zones, unwanted)
+  for done, trigger in wanted {
+    invariant stands_for(guess, zones, wanted[..done], unwanted)
+    invariant is_longest(wanted[..done], size)
+
     zone = zone_of(trigger)
-    if zone.excludes(guess) { return none }
+    if zone.excludes(guess) {
+      proof clash_leaves_no_input(guess, zones, wanted, done, unwanted)
+      return none
+    }
+
+    spec guess_before = guess
+    spec zones_before = zones
     guess = guess.decide(zone.exact_bits(), zone.value)
     size = max(size, trigger.pattern.size)
-
-    // To hold either key of a pair is to stay out of the zone in which both are up.
-    for index in 0..64 {
-      left = zone.either & (u64(1) << index)
-      if left != 0 { zones.push(stroke_zone(0, left | (left <<% 4))) }
-    }
+    require_pairs(edit zones, zone.either)
+    proof trigger_is_added(guess_before, zones_before, zones, wanted, done, unwanted)
   }
 
-  // A wildcard mustn't be given a code that isn't a Key.
+  spec without_keys = zones
+  require_keys(edit zones, size)
+  answer = escape(zones, guess)
+  proof answer_is_right(guess, without_keys, zones, wanted, unwanted, size, answer)
+
+  :found(bits) = answer else return none
+  strokes = Sequence.from_bits(bits.strokes & lanes(size)) else never
+  Input { strokes, context: bits.context }
+}
+
+pub spec fn is_longest(triggers: [Trigger], size: Int) -> Bool {
+  (every trigger in triggers { trigger.pattern.size <= size })
+    and (size == 0 or any trigger in triggers { trigger.pattern.size == size })
+}
+
+// To hold either key of a pair is to stay out of the zone in which both are up.
+fn require_pairs(edit zones: List<Zone>, either: u64) {
+  claim every input: Bits {
+    is_covered(zones, input)
+      == (is_covered(old zones, input) or not holds_pairs(either, input.strokes))
+  }
+
+  for index in 0..64 {
+    invariant every input: Bits {
+      is_covered(zones, input)
+        == (is_covered(old zones, input) or not holds_first_pairs(either, input.strokes, index))
+    }
+
+    left = either & (u64(1) << index)
+    spec before = zones
+    if left != 0 { zones.push(stroke_zone(0, left | (left <<% 4))) }
+    proof pair_is_required(before, zones, either, index)
+  }
+}
+
+// A wildcard mustn't be given a code that isn't a Key.
+fn require_keys(edit zones: List<Zone>, size: StrokeCount) {
+  claim every input: Bits {
+    is_covered(zones, input) == (is_covered(old zones, input) or not has_keys(input.strokes, size))
+  }
+
   for lane in 0..size {
+    invariant every input: Bits {
+      is_covered(zones, input)
+        == (is_covered(old zones, input) or not has_keys(input.strokes, lane))
+    }
+
+    spec before = zones
     zones.push(stroke_zone(0, u64(0xfc) << (16 * lane)))
     zones.push(stroke_zone(u64(0xe0) << (16 * lane), u64(0xe0) << (16 * lane)))
+    proof key_is_required(before, zones, lane)
   }
-
-  :found(bits) = escape(zones, guess) else return none
-  strokes = Sequence.from_bits(bits.strokes) else panic("the zones rule out all that isn't a key")
-  Input { strokes, context: bits.context }
 }
 
 // A quick test that's false only if no input matches both, as far as the shorter one goes.
 pub fn may_overlap(a: Trigger, b: Trigger) -> Bool {
+  claim every input: Input {
+    if input.begins_with(a) and input.begins_with(b) { result }
+  } by {
+    shared_input_overlaps(a, b, input)
+  }
+
   zone = zone_of(a)
   not zone_of(b).excludes(Guess {}.decide(zone.exact_bits(), zone.value))
 }

@@ -2,7 +2,9 @@
 
 part proofs/special_case, proofs/trigger
 
-import ./pattern { Pattern, Step, fits, is_lane, lanes_are_valid, matching_is_fitting, unpack }
+import ./pattern {
+  Pattern, Step, fits_masks, is_lane, lanes_are_valid, matching_is_fitting, unpack,
+}
 import ./stroke { Sequence, lane, lanes, max_strokes }
 
 // Up to 64 facts about the application, such as that it has a selection. It chooses a bit for each.

@@ -66,17 +66,17 @@ proof fn lane_agrees(pattern: Pattern, strokes: Sequence, differences: u64, i: I
 }
 
 // The exact bits are right, and each "either side" has a key down.
-internal spec fn fits(bits: u64, pattern: Pattern) -> Bool {
+internal spec fn fits_masks(bits: u64, pattern: Pattern) -> Bool {
   ((bits ^ pattern.value) & pattern.mask & ~pattern.either) == 0
     and (pattern.either & ~(bits | (bits >> 4))) == 0
 }
 
 internal proof fn matching_is_fitting(pattern: Pattern, strokes: Sequence) {
   require strokes.size() >= pattern.size
-  claim pattern.agrees_with(strokes) == fits(strokes.bits, pattern)
+  claim pattern.agrees_with(strokes) == fits_masks(strokes.bits, pattern)
 
   prove (pattern.mask & ~lanes(strokes.size())) == 0 by { more_lanes(pattern.size, strokes.size()) }
-  prove (pattern.differences(strokes) == 0) == fits(strokes.bits, pattern) by {
+  prove (pattern.differences(strokes) == 0) == fits_masks(strokes.bits, pattern) by {
     folding_is_fitting(
       strokes.bits,
       strokes.bits >> 4,

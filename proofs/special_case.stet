@@ -45,7 +45,7 @@ internal spec fn example(pattern: Pattern, is_high: Bool) -> Sequence {
 }
 
 proof fn example_fits(pattern: Pattern, is_high: Bool) {
-  claim fits(example_bits(pattern, is_high), pattern) by bits
+  claim fits_masks(example_bits(pattern, is_high), pattern) by bits
 }
 
 proof fn pattern_is_narrower(a: Trigger, b: Trigger) {
@@ -61,7 +61,9 @@ proof fn pattern_is_narrower(a: Trigger, b: Trigger) {
 }
 
 proof fn examples_show_masks(a: Pattern, b: Pattern) {
-  require fits(example_bits(a, false), b), fits(example_bits(a, true), b), a.size == b.size
+  require fits_masks(example_bits(a, false), b),
+    fits_masks(example_bits(a, true), b),
+    a.size == b.size
   claim is_narrower(a, b)
 
   low = example_bits(a, false)

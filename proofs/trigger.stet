@@ -11,7 +11,7 @@ proof fn flags_are_counted(condition: Condition) {
   }
 }
 
-spec fn low_bits(word: u64, count: Int) -> u64 {
+internal spec fn low_bits(word: u64, count: Int) -> u64 {
   if 0 <= count < 64 { word & ((u64(1) <<% count) -% 1) } else { word }
 }
 
