@@ -1,9 +1,11 @@
 // Lists the bindings that get in each other's way, each with an input that shows it.
 
-import ./keymap { Keymap }
-import ./search { Input, find_input, may_overlap }
+part proofs/audit
+
+import ./keymap { Keymap, is_at_least }
+import ./search { Input, find_input, is_longest, may_overlap }
 import ./stroke { Sequence }
-import ./trigger { Context, Trigger }
+import ./trigger { Context, Trigger, example, specificity_follows_rank }
 
 pub type ConflictKind =
   // The binding can never run. Wherever it matches, another wins, though not always the same one.
@@ -37,51 +39,98 @@ Conflict is Shown {
 }
 
 pub fn conflicts_in<Command: Plain>(keymap: Keymap<Command>) -> List<Conflict> {
-  claim every conflict in result { conflict.happens_in(keymap) }
+  claim every conflict in result { conflict.is_real_in(keymap) } by {
+    real_in_keymap(keymap, conflict)
+  }
 
   triggers = keymap.bindings.map(binding => binding.trigger)
   var conflicts = List<Conflict>()
   for binding, own in triggers {
-    rivals = betters(triggers, binding)
-    if find_input([own], rivals) is none {
-      input = find_input([own], []) else panic("every trigger matches something")
-      winner = keymap.find(input.strokes, input.context) else panic("the hidden binding matches")
-      conflicts.push(confirmed(keymap, :hidden, binding, winner, input))
-      continue
-    }
+    invariant every conflict in conflicts { is_real(triggers, conflict) }
 
-    for winner, other in triggers {
-      if not may_overlap(own, other) { continue }
-      if other.pattern.size > own.pattern.size {
-        var unwanted = betters(triggers, winner)
-        unwanted.extend(rivals)
-        input = find_input([own, other], unwanted) else continue
-        conflicts.push(confirmed(keymap, :prefix, binding, winner, input))
-      } else if winner > binding and other.specificity() == own.specificity() {
-        input = find_input([own, other], betters(triggers, winner)) else continue
-        conflicts.push(confirmed(keymap, :tie, binding, winner, input))
-      }
+    rivals = betters(triggers, binding)
+    winning = find_input([own], rivals)
+    proof search_decides_running(triggers, binding, rivals, winning)
+    if winning is none {
+      conflicts.push(hidden_conflict(keymap, binding))
+    } else {
+      conflicts.append(ambiguities(triggers, binding, rivals))
     }
   }
 
   conflicts
 }
 
-// The search only proposes an input. It's tried on the real keymap before anyone is told of it.
-fn confirmed<Command: Plain>(
-  keymap: Keymap<Command>,
-  kind: ConflictKind,
-  binding: Size,
-  winner: Size,
-  input: Input,
-) -> Conflict {
-  conflict = Conflict { kind, binding, winner, strokes: input.strokes, context: input.context }
-  if not conflict.happens_in(keymap) { panic("the search finds inputs that show their conflicts") }
-  conflict
+// Any input that a hidden binding matches will do, since it loses them all.
+fn hidden_conflict<Command: Plain>(keymap: Keymap<Command>, binding: Size) -> Conflict {
+  proved require binding < keymap.bindings.size, not runs(keymap.triggers(), binding)
+  claim result.kind == :hidden and result.binding == binding and is_real(keymap.triggers(), result)
+
+  own = keymap.bindings[binding].trigger
+  proof something_matches(own)
+  input = find_input([own], []) else never
+  proof whole_input_matches(own, input)
+  winner = keymap.find(input.strokes, input.context) else never
+  proof winner_hides(keymap, binding, winner, input)
+  conflict_at(input, :hidden, binding, winner)
 }
 
-// Whether the conflict's strokes and context do to these bindings what its kind says.
+// Lists the ties that a binding loses and the longer bindings that it waits for.
+fn ambiguities(triggers: [Trigger], binding: Size, rivals: [Trigger]) -> List<Conflict> {
+  proved require binding < triggers.size,
+    are_betters(rivals, triggers, binding),
+    runs(triggers, binding)
+  claim every conflict in result { conflict.binding == binding and is_real(triggers, conflict) }
+
+  own = triggers[binding]
+  var conflicts = List<Conflict>()
+  for winner, other in triggers {
+    invariant every conflict in conflicts {
+      conflict.binding == binding and is_real(triggers, conflict)
+    }
+
+    if may_overlap(own, other) and ambiguity(triggers, binding, rivals, winner) is some(conflict) {
+      conflicts.push(conflict)
+    }
+  }
+
+  conflicts
+}
+
+fn ambiguity(triggers: [Trigger], binding: Size, rivals: [Trigger], winner: Size) -> Conflict? {
+  proved require binding < triggers.size, winner < triggers.size
+  proved require are_betters(rivals, triggers, binding), runs(triggers, binding)
+  claim if result is some(found) {
+    found.binding == binding and found.winner == winner and is_real(triggers, found)
+  }
+
+  own = triggers[binding]
+  other = triggers[winner]
+  if other.pattern.size > own.pattern.size {
+    var unwanted = betters(triggers, winner)
+    spec winners_rivals = unwanted
+    unwanted.extend(rivals)
+    proof prefix_is_separation(triggers, binding, rivals, winner, winners_rivals)
+    conflict_at(try find_input([own, other], unwanted), :prefix, binding, winner)
+  } else if winner > binding and other.specificity() == own.specificity() {
+    unwanted = betters(triggers, winner)
+    proof tie_is_separation(triggers, binding, winner, unwanted)
+    conflict_at(try find_input([own, other], unwanted), :tie, binding, winner)
+  } else {
+    none
+  }
+}
+
+fn conflict_at(input: Input, kind: ConflictKind, binding: Size, winner: Size) -> Conflict {
+  Conflict { kind, binding, winner, strokes: input.strokes, context: input.context }
+}
+
+// Whether the conflict's strokes and context do to these bindings what its kind says. It tries only
+// that one input, so for :hidden it says that the binding loses there, and not that it can never
+// run.
 pub fn Conflict.happens_in<Command: Plain>(self, keymap: Keymap<Command>) -> Bool {
+  claim result == @is_shown_in(keymap) by { finding_shows(keymap, self) }
+
   if @binding == @winner or keymap.find(@strokes, @context) != @winner { return false }
   own = (keymap.bindings.get(@binding) else return false).trigger
   other = (keymap.bindings.get(@winner) else return false).trigger
@@ -92,17 +141,46 @@ pub fn Conflict.happens_in<Command: Plain>(self, keymap: Keymap<Command>) -> Boo
   }
 }
 
+// The winner wins these strokes in this context, and the binding suffers there as the kind says.
+pub spec fn Conflict.is_shown_in<Command: Plain>(self, keymap: Keymap<Command>) -> Bool {
+  opaque
+  if @binding == @winner or @binding >= keymap.bindings.size { return false }
+  if not keymap.wins(@winner, @strokes, @context) { return false }
+  own = keymap.bindings[@binding].trigger
+  match @kind {
+    :hidden => own.matches(@strokes, @context)
+    :tie =>
+      own.matches(@strokes, @context) and own.rank() == keymap.bindings[@winner].trigger.rank()
+    :prefix => own.pattern.size < @strokes.size()
+      and keymap.wins(@binding, @strokes.first(own.pattern.size), @context)
+  }
+}
+
+// Its input shows it, and it calls the binding hidden exactly if that wins no input at all.
+pub spec fn Conflict.is_real_in<Command: Plain>(self, keymap: Keymap<Command>) -> Bool {
+  @is_shown_in(keymap) and (@kind == :hidden) != keymap.can_run(@binding)
+}
+
 // Returns the triggers that may take an input away from the one at this position.
 fn betters(triggers: [Trigger], position: Size) -> List<Trigger> {
   require position < triggers.size
-  claim every other in result { other.pattern.size == triggers[position].pattern.size }
+  claim are_betters(result, triggers, position)
 
   own = triggers[position]
   var found = List<Trigger>()
   for i, other in triggers {
+    invariant every rival in found {
+      any j in 0..i { rival == triggers[j] and is_better(triggers, j, position) }
+    }
+
+    invariant every j in 0..i {
+      if is_better(triggers, j, position) { found.has(triggers[j]) }
+    }
+
     if other.pattern.size != own.pattern.size or not may_overlap(own, other) { continue }
     if (other.specificity(), i) > (own.specificity(), position) { found.push(other) }
   }
 
+  proof betters_decide_winning(found, triggers, position)
   found
 }

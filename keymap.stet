@@ -120,7 +120,11 @@ pub fn Keymap.find(self, strokes: Sequence, context: Context) -> Size? {
 // Lists the conflicts, in the order of the bindings that suffer from them. A hidden binding has
 // just one, and any other has one for each binding that it loses a tie to or has to wait for.
 pub fn Keymap.audit(self) -> List<Conflict> {
-  claim every conflict in result { conflict.happens_in(self) }
+  claim terminates
+
+  // The search recurses once for each bit that it decides, so at most 128 times.
+  claim never panics except ["deep recursion"]
+  claim every conflict in result { conflict.is_real_in(self) and conflict.happens_in(self) }
 
   audit.conflicts_in(self)
 }
@@ -166,6 +170,13 @@ pub spec fn Keymap.wins(self, position: Int, strokes: Sequence, context: Context
         is_at_least(@bindings[position].trigger, position, binding.trigger, other)
       }
     }
+}
+
+pub spec fn Keymap.can_run(self, position: Int) -> Bool {
+  opaque
+  any strokes: Sequence {
+    any context: Context { @wins(position, strokes, context) }
+  }
 }
 
 pub spec fn is_at_least(a: Trigger, a_position: Int, b: Trigger, b_position: Int) -> Bool {

@@ -1,0 +1,302 @@
+// Why each kind of conflict is just what one search looks for. The work is done on a list of
+// triggers, and the last few lemmas carry it over to the keymap.
+
+part of audit
+
+// The trigger at this position wins as many of the input's strokes as it has steps.
+spec fn wins_front(triggers: [Trigger], position: Int, input: Input) -> Bool {
+  opaque
+
+  claim if result {
+    0 <= position < triggers.size and input.begins_with(triggers[position])
+  }
+
+  0 <= position < triggers.size
+    and input.begins_with(triggers[position])
+    and every i, other in triggers {
+      if other.pattern.size == triggers[position].pattern.size and input.begins_with(other) {
+        is_at_least(triggers[position], position, other, i)
+      }
+    }
+}
+
+spec fn runs(triggers: [Trigger], position: Int) -> Bool {
+  opaque
+  any input: Input { wins_front(triggers, position, input) }
+}
+
+spec fn Conflict.input(self) -> Input { Input { strokes: @strokes, context: @context } }
+
+spec fn is_shown(triggers: [Trigger], conflict: Conflict) -> Bool {
+  opaque
+  input = conflict.input()
+  own = triggers.get(conflict.binding) else return false
+  other = triggers.get(conflict.winner) else return false
+  conflict.binding != conflict.winner
+    and wins_front(triggers, conflict.winner, input)
+    and input.strokes.size() == other.pattern.size
+    and match conflict.kind {
+      :hidden => own.pattern.size == other.pattern.size and input.begins_with(own)
+      :tie => own.specificity() == other.specificity() and input.begins_with(own)
+      :prefix =>
+        own.pattern.size < other.pattern.size and wins_front(triggers, conflict.binding, input)
+    }
+}
+
+spec fn is_real(triggers: [Trigger], conflict: Conflict) -> Bool {
+  is_shown(triggers, conflict) and (conflict.kind == :hidden) != runs(triggers, conflict.binding)
+}
+
+spec fn is_better(triggers: [Trigger], i: Int, position: Int) -> Bool {
+  own = triggers.get(position) else return false
+  other = triggers.get(i) else return false
+  other.pattern.size == own.pattern.size
+    and may_overlap(own, other)
+    and not is_at_least(own, position, other, i)
+}
+
+// The trigger at this position wins wherever it matches and none of the rivals does.
+spec fn are_betters(rivals: [Trigger], triggers: [Trigger], position: Int) -> Bool {
+  0 <= position < triggers.size
+    and (every rival in rivals { rival.pattern.size == triggers[position].pattern.size })
+    and decide_winning(rivals, triggers, position)
+}
+
+spec fn decide_winning(rivals: [Trigger], triggers: [Trigger], position: Int) -> Bool {
+  opaque
+  0 <= position < triggers.size and every input: Input {
+    wins_front(triggers, position, input) == input.separates([triggers[position]], rivals)
+  }
+}
+
+proof fn betters_decide_winning(rivals: [Trigger], triggers: [Trigger], position: Int) {
+  require 0 <= position < triggers.size
+  require every rival in rivals {
+    any j in 0..triggers.size { rival == triggers[j] and is_better(triggers, j, position) }
+  }
+
+  require every j in 0..triggers.size {
+    if is_better(triggers, j, position) { rivals.has(triggers[j]) }
+  }
+
+  claim are_betters(rivals, triggers, position)
+
+  prove every input: Input {
+    wins_front(triggers, position, input) == input.separates([triggers[position]], rivals)
+  } by {
+    cases wins_front(triggers, position, input)
+  }
+}
+
+proof fn wins_without_rivals(triggers: [Trigger], position: Int, rivals: [Trigger], input: Input) {
+  require are_betters(rivals, triggers, position)
+  claim wins_front(triggers, position, input) == input.separates([triggers[position]], rivals)
+  claim wins_front(triggers, position, input)
+    == (input.begins_with(triggers[position])
+      and every rival in rivals { not input.begins_with(rival) })
+}
+
+proof fn search_decides_running(
+  triggers: [Trigger],
+  binding: Int,
+  rivals: [Trigger],
+  found: Input?,
+) {
+  require are_betters(rivals, triggers, binding)
+  require if found is some(input) { input.separates([triggers[binding]], rivals) }
+  require if found is none {
+    every input: Input { not input.separates([triggers[binding]], rivals) }
+  }
+
+  claim runs(triggers, binding) == (found is not none)
+
+  if found is some(winning) {
+    wins_without_rivals(triggers, binding, rivals, winning)
+  } else {
+    prove every input: Input { not wins_front(triggers, binding, input) } by {
+      wins_without_rivals(triggers, binding, rivals, input)
+    }
+  }
+}
+
+proof fn prefix_is_separation(
+  triggers: [Trigger],
+  binding: Size,
+  rivals: [Trigger],
+  winner: Size,
+  winners_rivals: [Trigger],
+) {
+  require are_betters(rivals, triggers, binding), are_betters(winners_rivals, triggers, winner)
+  require triggers[binding].pattern.size < triggers[winner].pattern.size
+  claim every input: Input {
+    is_shown(triggers, conflict_at(input, :prefix, binding, winner))
+      == (input.separates([triggers[binding], triggers[winner]], winners_rivals + rivals)
+        and input.strokes.size() == triggers[winner].pattern.size)
+  } by {
+    wins_without_rivals(triggers, binding, rivals, input)
+    wins_without_rivals(triggers, winner, winners_rivals, input)
+    separates_both(input, triggers[binding], rivals, triggers[winner], winners_rivals)
+  }
+}
+
+proof fn separates_both(
+  input: Input,
+  a: Trigger,
+  a_rivals: [Trigger],
+  b: Trigger,
+  b_rivals: [Trigger],
+) {
+  claim input.separates([a, b], b_rivals + a_rivals)
+    == (input.separates([a], a_rivals) and input.separates([b], b_rivals))
+}
+
+proof fn tie_is_separation(
+  triggers: [Trigger],
+  binding: Size,
+  winner: Size,
+  winners_rivals: [Trigger],
+) {
+  require are_betters(winners_rivals, triggers, winner), binding < winner
+  require triggers[binding].specificity() == triggers[winner].specificity()
+  claim every input: Input {
+    is_shown(triggers, conflict_at(input, :tie, binding, winner))
+      == (input.separates([triggers[binding], triggers[winner]], winners_rivals)
+        and input.strokes.size() == triggers[winner].pattern.size)
+  } by {
+    wins_without_rivals(triggers, winner, winners_rivals, input)
+  }
+}
+
+proof fn whole_input_matches(trigger: Trigger, input: Input) {
+  claim trigger.matches(input.strokes, input.context)
+    == (input.begins_with(trigger) and trigger.pattern.size == input.strokes.size())
+
+  all_are_first(input.strokes)
+}
+
+proof fn all_are_first(strokes: Sequence) {
+  claim every count in 0..=4 {
+    if count >= strokes.size() { strokes.first(count) == strokes }
+  } by {
+    cases count
+  }
+}
+
+proof fn something_matches(trigger: Trigger) {
+  spec input = Input { strokes: example(trigger.pattern, false), context: trigger.condition.on }
+  claim input.separates([trigger], [])
+
+  whole_input_matches(trigger, input)
+}
+
+proof fn wins_in_keymap<Command: Plain>(keymap: Keymap<Command>, position: Size, input: Input) {
+  require position < keymap.bindings.size
+
+  spec size = keymap.bindings[position].trigger.pattern.size
+  claim wins_front(keymap.triggers(), position, input)
+    == keymap.wins(position, input.strokes.first(size), input.context)
+
+  prove every i, binding in keymap.bindings { keymap.triggers()[i] == binding.trigger }
+  prove every binding in keymap.bindings {
+    if binding.trigger.pattern.size == size {
+      input.begins_with(binding.trigger)
+        == binding.trigger.matches(input.strokes.first(size), input.context)
+    }
+  }
+}
+
+proof fn wins_whole_input<Command: Plain>(keymap: Keymap<Command>, position: Size, input: Input) {
+  require position < keymap.bindings.size
+  claim keymap.wins(position, input.strokes, input.context)
+    == (wins_front(keymap.triggers(), position, input)
+      and input.strokes.size() == keymap.bindings[position].trigger.pattern.size)
+
+  wins_in_keymap(keymap, position, input)
+  all_are_first(input.strokes)
+}
+
+proof fn winner_hides<Command: Plain>(
+  keymap: Keymap<Command>,
+  binding: Size,
+  winner: Size,
+  input: Input,
+) {
+  require binding < keymap.bindings.size, not runs(keymap.triggers(), binding)
+  require keymap.bindings[binding].trigger.matches(input.strokes, input.context),
+    keymap.wins(winner, input.strokes, input.context)
+  claim is_shown(keymap.triggers(), conflict_at(input, :hidden, binding, winner))
+
+  wins_whole_input(keymap, winner, input)
+  whole_input_matches(keymap.bindings[binding].trigger, input)
+}
+
+proof fn runs_in_keymap<Command: Plain>(keymap: Keymap<Command>, position: Size) {
+  require position < keymap.bindings.size
+  claim runs(keymap.triggers(), position) == keymap.can_run(position)
+
+  prove every input: Input {
+    if wins_front(keymap.triggers(), position, input) { keymap.can_run(position) }
+  } by {
+    wins_in_keymap(keymap, position, input)
+  }
+
+  prove every strokes: Sequence {
+    every context: Context {
+      if keymap.wins(position, strokes, context) { runs(keymap.triggers(), position) }
+    }
+  } by {
+    wins_whole_input(keymap, position, Input { strokes, context })
+  }
+}
+
+proof fn real_in_keymap<Command: Plain>(keymap: Keymap<Command>, conflict: Conflict) {
+  claim is_real(keymap.triggers(), conflict) == conflict.is_real_in(keymap)
+
+  if conflict.binding < keymap.bindings.size and conflict.winner < keymap.bindings.size {
+    own = keymap.bindings[conflict.binding].trigger
+    runs_in_keymap(keymap, conflict.binding)
+    wins_whole_input(keymap, conflict.winner, conflict.input())
+    wins_in_keymap(keymap, conflict.binding, conflict.input())
+    whole_input_matches(own, conflict.input())
+    specificity_follows_rank(own, keymap.bindings[conflict.winner].trigger)
+    prove is_shown(keymap.triggers(), conflict) == conflict.is_shown_in(keymap) by {
+      cases conflict.kind
+    }
+  }
+}
+
+proof fn only_the_winner_is_found<Command: Plain>(
+  keymap: Keymap<Command>,
+  position: Size,
+  strokes: Sequence,
+  context: Context,
+) {
+  claim (keymap.find(strokes, context) == position) == keymap.wins(position, strokes, context)
+}
+
+proof fn finding_shows<Command: Plain>(keymap: Keymap<Command>, conflict: Conflict) {
+  claim (keymap.find(conflict.strokes, conflict.context) == conflict.winner)
+    == keymap.wins(conflict.winner, conflict.strokes, conflict.context)
+  claim if keymap.bindings.get(conflict.binding) is some(own)
+      and keymap.bindings.get(conflict.winner) is some(other) {
+    front = conflict.strokes.first(own.trigger.pattern.size)
+    (keymap.find(front, conflict.context) == conflict.binding)
+        == keymap.wins(conflict.binding, front, conflict.context)
+      and (own.trigger.pattern.size < conflict.strokes.size() or front == conflict.strokes)
+      and (own.trigger.specificity() == other.trigger.specificity())
+        == (own.trigger.rank() == other.trigger.rank())
+  }
+
+  only_the_winner_is_found(keymap, conflict.winner, conflict.strokes, conflict.context)
+  all_are_first(conflict.strokes)
+  if keymap.bindings.get(conflict.binding) is some(own)
+      and keymap.bindings.get(conflict.winner) is some(other) {
+    only_the_winner_is_found(
+      keymap,
+      conflict.binding,
+      conflict.strokes.first(own.trigger.pattern.size),
+      conflict.context,
+    )
+    specificity_follows_rank(own.trigger, other.trigger)
+  }
+}
