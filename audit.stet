@@ -43,19 +43,30 @@ pub fn conflicts_in<Command: Plain>(keymap: Keymap<Command>) -> List<Conflict> {
     real_in_keymap(keymap, conflict)
   }
 
+  claim is_complete(result, keymap) by { complete_in_keymap(keymap, result) }
+  claim is_in_order(result)
+
   triggers = keymap.bindings.map(binding => binding.trigger)
   var conflicts = List<Conflict>()
   for binding, own in triggers {
-    invariant every conflict in conflicts { is_real(triggers, conflict) }
+    invariant every conflict in conflicts {
+      conflict.binding < binding and is_real(triggers, conflict)
+    }
+
+    invariant every done in 0..binding { lists_all_of(conflicts, triggers, done) }
+    invariant is_in_order(conflicts)
 
     rivals = betters(triggers, binding)
     winning = find_input([own], rivals)
     proof search_decides_running(triggers, binding, rivals, winning)
-    if winning is none {
-      conflicts.push(hidden_conflict(keymap, binding))
+    found: List<Conflict> = if winning is none {
+      [hidden_conflict(keymap, binding)]
     } else {
-      conflicts.append(ambiguities(triggers, binding, rivals))
+      ambiguities(triggers, binding, rivals)
     }
+
+    proof binding_is_done(conflicts, found, triggers, binding)
+    conflicts.append(found)
   }
 
   conflicts
@@ -81,14 +92,19 @@ fn ambiguities(triggers: [Trigger], binding: Size, rivals: [Trigger]) -> List<Co
     are_betters(rivals, triggers, binding),
     runs(triggers, binding)
   claim every conflict in result { conflict.binding == binding and is_real(triggers, conflict) }
+  claim lists_ambiguities(result, triggers, binding, triggers.size) and is_in_order(result)
 
   own = triggers[binding]
   var conflicts = List<Conflict>()
   for winner, other in triggers {
     invariant every conflict in conflicts {
-      conflict.binding == binding and is_real(triggers, conflict)
+      conflict.binding == binding and conflict.winner < winner and is_real(triggers, conflict)
     }
 
+    invariant lists_ambiguities(conflicts, triggers, binding, winner)
+    invariant is_in_order(conflicts)
+
+    proof conflicts_overlap(triggers, binding, winner)
     if may_overlap(own, other) and ambiguity(triggers, binding, rivals, winner) is some(conflict) {
       conflicts.push(conflict)
     }
@@ -102,6 +118,14 @@ fn ambiguity(triggers: [Trigger], binding: Size, rivals: [Trigger], winner: Size
   proved require are_betters(rivals, triggers, binding), runs(triggers, binding)
   claim if result is some(found) {
     found.binding == binding and found.winner == winner and is_real(triggers, found)
+  }
+
+  claim every conflict: Conflict {
+    if conflict.winner == winner and is_ambiguity_of(triggers, binding, conflict) {
+      result is some(found) and found.kind == conflict.kind
+    }
+  } by {
+    ambiguity_has_one_kind(triggers, binding, conflict)
   }
 
   own = triggers[binding]
@@ -159,6 +183,38 @@ pub spec fn Conflict.is_shown_in<Command: Plain>(self, keymap: Keymap<Command>) 
 // Its input shows it, and it calls the binding hidden exactly if that wins no input at all.
 pub spec fn Conflict.is_real_in<Command: Plain>(self, keymap: Keymap<Command>) -> Bool {
   @is_shown_in(keymap) and (@kind == :hidden) != keymap.can_run(@binding)
+}
+
+// Each binding that can't run is listed as hidden. For any other, each tie and each wait that some
+// input shows is listed, though perhaps with another input.
+pub spec fn is_complete<Command: Plain>(listed: [Conflict], keymap: Keymap<Command>) -> Bool {
+  (every binding in 0..keymap.bindings.size {
+    keymap.can_run(binding) or lists_as_hidden(listed, binding)
+  })
+    and every conflict: Conflict {
+      if conflict.kind != :hidden and conflict.is_real_in(keymap) { lists(listed, conflict) }
+    }
+}
+
+spec fn lists_as_hidden(listed: [Conflict], binding: Int) -> Bool {
+  any each in listed { each.kind == :hidden and each.binding == binding }
+}
+
+spec fn lists(listed: [Conflict], conflict: Conflict) -> Bool {
+  any each in listed {
+    each.kind == conflict.kind
+      and each.binding == conflict.binding
+      and each.winner == conflict.winner
+  }
+}
+
+// The order is strict, so no pair of bindings is listed twice.
+pub spec fn is_in_order(listed: [Conflict]) -> Bool {
+  every j in 0..listed.size {
+    every i in 0..j {
+      (listed[i].binding, listed[i].winner) < (listed[j].binding, listed[j].winner)
+    }
+  }
 }
 
 // Returns the triggers that may take an input away from the one at this position.

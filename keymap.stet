@@ -125,6 +125,8 @@ pub fn Keymap.audit(self) -> List<Conflict> {
   // The search recurses once for each bit that it decides, so at most 128 times.
   claim never panics except ["deep recursion"]
   claim every conflict in result { conflict.is_real_in(self) and conflict.happens_in(self) }
+  claim audit.is_complete(result, self)
+  claim audit.is_in_order(result)
 
   audit.conflicts_in(self)
 }

@@ -167,6 +167,76 @@ proof fn tie_is_separation(
   }
 }
 
+spec fn is_ambiguity_of(triggers: [Trigger], binding: Int, conflict: Conflict) -> Bool {
+  conflict.binding == binding and conflict.kind != :hidden and is_shown(triggers, conflict)
+}
+
+// The binding's ties and waits are listed, for each winner before `end`.
+spec fn lists_ambiguities(listed: [Conflict], triggers: [Trigger], binding: Int, end: Int) -> Bool {
+  every conflict: Conflict {
+    if conflict.winner < end and is_ambiguity_of(triggers, binding, conflict) {
+      lists(listed, conflict)
+    }
+  }
+}
+
+spec fn lists_all_of(listed: [Conflict], triggers: [Trigger], binding: Int) -> Bool {
+  opaque
+  if runs(triggers, binding) {
+    lists_ambiguities(listed, triggers, binding, triggers.size)
+  } else {
+    lists_as_hidden(listed, binding)
+  }
+}
+
+proof fn ambiguity_has_one_kind(triggers: [Trigger], binding: Size, conflict: Conflict) {
+  require is_ambiguity_of(triggers, binding, conflict)
+  claim conflict == conflict_at(conflict.input(), conflict.kind, binding, conflict.winner)
+  claim triggers.get(binding) is some(own)
+    and triggers.get(conflict.winner) is some(other)
+    and may_overlap(own, other)
+    and if conflict.kind == :prefix {
+      own.pattern.size < other.pattern.size
+    } else {
+      conflict.winner > binding
+        and own.specificity() == other.specificity()
+        and own.pattern.size == other.pattern.size
+    }
+}
+
+proof fn conflicts_overlap(triggers: [Trigger], binding: Size, winner: Size) {
+  require binding < triggers.size, winner < triggers.size
+  claim every conflict: Conflict {
+    if conflict.winner == winner and is_ambiguity_of(triggers, binding, conflict) {
+      may_overlap(triggers[binding], triggers[winner])
+    }
+  } by {
+    ambiguity_has_one_kind(triggers, binding, conflict)
+  }
+}
+
+proof fn binding_is_done(
+  before: [Conflict],
+  found: [Conflict],
+  triggers: [Trigger],
+  binding: Size,
+) {
+  require every done in 0..binding { lists_all_of(before, triggers, done) }
+  require lists_all_of(found, triggers, binding)
+  claim every done in 0..binding + 1 { lists_all_of(before + found, triggers, done) } by {
+    joining_loses_none(before, found, triggers, done)
+  }
+}
+
+proof fn joining_loses_none(a: [Conflict], b: [Conflict], triggers: [Trigger], binding: Int) {
+  require lists_all_of(a, triggers, binding) or lists_all_of(b, triggers, binding)
+  claim lists_all_of(a + b, triggers, binding)
+
+  prove every conflict: Conflict {
+    if lists(a, conflict) or lists(b, conflict) { lists(a + b, conflict) }
+  }
+}
+
 proof fn whole_input_matches(trigger: Trigger, input: Input) {
   claim trigger.matches(input.strokes, input.context)
     == (input.begins_with(trigger) and trigger.pattern.size == input.strokes.size())
@@ -298,5 +368,28 @@ proof fn finding_shows<Command: Plain>(keymap: Keymap<Command>, conflict: Confli
       conflict.context,
     )
     specificity_follows_rank(own.trigger, other.trigger)
+  }
+}
+
+proof fn complete_in_keymap<Command: Plain>(keymap: Keymap<Command>, listed: [Conflict]) {
+  require every binding in 0..keymap.bindings.size {
+    lists_all_of(listed, keymap.triggers(), binding)
+  }
+
+  claim is_complete(listed, keymap)
+
+  prove every binding in 0..keymap.bindings.size {
+    keymap.can_run(binding) or lists_as_hidden(listed, binding)
+  } by {
+    runs_in_keymap(keymap, binding)
+    prove lists_all_of(listed, keymap.triggers(), binding)
+  }
+
+  prove every conflict: Conflict {
+    if conflict.kind != :hidden and conflict.is_real_in(keymap) { lists(listed, conflict) }
+  } by {
+    real_in_keymap(keymap, conflict)
+    prove conflict.binding < keymap.bindings.size and conflict.winner < keymap.bindings.size
+    prove lists_all_of(listed, keymap.triggers(), conflict.binding)
   }
 }
