@@ -1,7 +1,8 @@
 import ./matcher { Matcher }
-import ./model { all_contexts, list_of, typed, winner }
+import ./model { PlainTrigger, all_contexts, list_of, typed, winner }
+import ./stroke { Stroke }
 import ./trigger { Condition }
-import ./worlds { World }
+import ./worlds { WideWorld, World, numbered_keymap }
 
 const always = Condition {}
 const selection: Context = 1
@@ -45,6 +46,20 @@ test "a binding is hidden by several that cover it between them" {
     == [conflict(:hidden, 0, 1, "Up", 0)]
 }
 
+// The search has to decide each flag in turn, and so goes 64 levels deep.
+test "a binding is hidden by 65 that use every flag, and by no fewer" {
+  var bindings: List<(Str, Condition)> = [("A", always), ("A", Condition { off: ~u64(0) })]
+  for flag in 0..64 {
+    bindings.push(("A", Condition { on: u64(1) << flag, off: (u64(1) << flag) - 1 }))
+  }
+
+  expect audit_of(bindings).map(found => "{found}")
+    == ["binding 0 is hidden by binding 1: try A in context 0x0"]
+
+  _ = bindings.remove(each(1, 2, 33, 65))
+  expect audit_of(bindings).is_empty()
+}
+
 test "equally specific bindings tie where they overlap" {
   conflicts = audit_of([("F2", Condition { on: selection }), ("F2", Condition { on: read_only })])
   expect conflicts == [conflict(:tie, 0, 1, "F2", selection | read_only)]
@@ -63,11 +78,14 @@ test "a binding that begins a longer one has to wait, if they share a context" {
     .is_empty()
 }
 
-fn plain_conflicts(world: World) -> Set<(ConflictKind, Int, Int?)> {
-  triggers = world.triggers
+fn plain_conflicts(
+  triggers: [PlainTrigger],
+  inputs: [List<Stroke>],
+  contexts: [Context],
+) -> Set<(ConflictKind, Int, Int?)> {
   var can_win = Set<Int>(), found = Set<(ConflictKind, Int, Int?)>()
-  for strokes in world.all_inputs() {
-    for context in all_contexts() {
+  for strokes in inputs {
+    for context in contexts {
       best = winner(triggers, strokes, context) else continue
       can_win.add(best)
       for i, trigger in triggers {
@@ -95,7 +113,29 @@ fn small_world(seed: Int, has_modifier: Bool, is_long: Bool) -> World {
 
 test "the audit lists just what trying every input finds" (seed: Int, has_modifier: Bool) {
   world = small_world(seed, has_modifier, each(false, true))
-  listed: List<(ConflictKind, Int, Int?)> = world.keymap().audit().map(found => {
+  expect_plain_conflicts(world.triggers, world.all_inputs(), all_contexts())
+}
+
+test "so it does with many bindings, and modifiers in all four strokes" (seed: Int) {
+  world = WideWorld(seed)
+  expect_plain_conflicts(world.triggers, world.inputs, world.contexts)
+  expect_typing_shows_conflicts(world.triggers)
+}
+
+test "the wide worlds have each kind of conflict, at each length" {
+  var seen = Set<(ConflictKind, Int)>()
+  for seed in 0..20 {
+    for found in numbered_keymap(WideWorld(seed).triggers).audit() {
+      seen.add((found.kind, found.strokes.size()))
+    }
+  }
+
+  // A wait takes at least two strokes.
+  expect seen.size == 3 * 4 - 1
+}
+
+fn expect_plain_conflicts(triggers: [PlainTrigger], inputs: [List<Stroke>], contexts: [Context]) {
+  listed: List<(ConflictKind, Int, Int?)> = numbered_keymap(triggers).audit().map(found => {
     (
       found.kind,
       Int(found.binding),
@@ -103,15 +143,18 @@ test "the audit lists just what trying every input finds" (seed: Int, has_modifi
     )
   })
 
-  expected = plain_conflicts(world)
+  expected = plain_conflicts(triggers, inputs, contexts)
   expect Set.of(listed) == expected and listed.size == expected.size
 }
 
 test "typing a conflict's strokes shows the conflict" (seed: Int, has_modifier: Bool) {
-  world = World(seed, each(1, 2, 4), has_modifier)
-  keymap = world.keymap()
+  expect_typing_shows_conflicts(World(seed, each(1, 2, 4), has_modifier).triggers)
+}
+
+fn expect_typing_shows_conflicts(triggers: [PlainTrigger]) {
+  keymap = numbered_keymap(triggers)
   for found in keymap.audit() {
-    own = world.triggers[found.binding]
+    own = triggers[found.binding]
     strokes = list_of(found.strokes)
     expect own.allows(strokes[..own.steps.size], found.context)
 

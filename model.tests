@@ -5,7 +5,7 @@ import ./pattern { Pattern, Step }
 import ./stroke { Key, Sequence, Stroke }
 import ./trigger { Condition, Trigger }
 
-// What's asked of one modifier key, or of one context flag.
+// What's asked of one modifier key.
 pub type Need = off | on | ignored
 
 // What's asked of a modifier's left and right keys.
@@ -79,16 +79,18 @@ pub fn list_of(sequence: Sequence) -> List<Stroke> {
   List.filled_by(sequence.size(), i => sequence.at(i))
 }
 
-// The model has three context flags, which stand for these bits.
-pub const flag_bits: [u64; 3] = [1, 1 << 31, 1 << 63]
+pub type Flag = Int where 0 <= it < 64
 
-pub data PlainTrigger { steps: PlainSteps, flags: [Need; 3] }
+// Most tests use just these, so that they can try every context.
+pub const few_flags: [Flag; 3] = [0, 31, 63]
+
+// `flags` has each flag that's tested, and whether it has to be on.
+pub data PlainTrigger { steps: PlainSteps, flags: Map<Flag, Bool> }
 
 pub fn PlainTrigger.trigger(self) -> Trigger {
   var on: u64 = 0, off: u64 = 0
-  for i, need in @flags {
-    if need == :on { on += flag_bits[i] }
-    if need == :off { off += flag_bits[i] }
+  for flag, is_on in @flags {
+    if is_on { on += u64(1) << flag } else { off += u64(1) << flag }
   }
 
   Trigger { pattern: pattern_of(@steps), condition: Condition { on, off } }
@@ -97,8 +99,8 @@ pub fn PlainTrigger.trigger(self) -> Trigger {
 // Whether the context fits, and the strokes fit the first few steps.
 pub fn PlainTrigger.begins_with(self, strokes: [Stroke], context: u64) -> Bool {
   if strokes.size > @steps.size { return false }
-  for i, need in @flags {
-    if not need.allows(context / flag_bits[i] % 2 == 1) { return false }
+  for flag, is_on in @flags {
+    if is_set(context, flag) != is_on { return false }
   }
 
   for i, stroke in strokes {
@@ -114,8 +116,7 @@ pub fn PlainTrigger.allows(self, strokes: [Stroke], context: u64) -> Bool {
 
 pub fn PlainTrigger.specificity(self) -> (Int, Int, Int, Int) {
   keys = @steps.count(step => step.key is not none)
-  flags = @flags.count(need => need != :ignored)
-  (@steps.size, keys, flags, @steps.sum(step => step.pairs.sum(pair => pair.strictness())))
+  (@steps.size, keys, @flags.size, @steps.sum(step => step.pairs.sum(pair => pair.strictness())))
 }
 
 fn Pair.strictness(self) -> Int {
@@ -131,9 +132,12 @@ pub fn all_pairs() -> List<Pair> {
   Need.all.flat_map(left => Need.all.map(right => Pair.sides(left, right))) + [Pair.either]
 }
 
-pub fn all_contexts() -> List<u64> {
+pub fn all_contexts(flags: [Flag] = few_flags) -> List<u64> {
   var contexts: List<u64> = [0]
-  for bit in flag_bits { contexts.append(contexts.map(context => context + bit)) }
+  for flag in flags {
+    contexts.append(contexts.map(context => context + (u64(1) << flag)))
+  }
+
   contexts
 }
 

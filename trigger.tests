@@ -1,15 +1,18 @@
-import ./model { Need, Pair, PlainTrigger, all_contexts, all_pairs }
+import ./model { Pair, PlainTrigger, all_contexts, all_pairs }
 import ./pattern { Step }
 import ./stroke { Key }
 
 test "a condition tests its own flags, and no others" (plain: PlainTrigger, noise: u64) {
-  others = noise & ~model.flag_bits.sum()
-  for context in all_contexts() {
-    expect plain.trigger().condition.holds(context | others) == plain.begins_with([], context)
+  condition = plain.trigger().condition
+  fitting = (noise | condition.on) & ~condition.off
+  for flipped in all_contexts() + List.filled_by(64, flag => u64(1) << flag) + [noise] {
+    expect condition.holds(fitting ^ flipped) == plain.begins_with([], fitting ^ flipped)
   }
 }
 
-test "specificity sorts as the plain counts do" (a: PlainTrigger, b: PlainTrigger) {
+test "specificity sorts as the plain counts do" (a: PlainTrigger, other: PlainTrigger) {
+  // With the same flags, it's more often the modifiers that decide.
+  b = PlainTrigger { ..other, flags: if each(false, true) { a.flags } else { other.flags } }
   is_less = a.trigger().specificity() < b.trigger().specificity()
   expect is_less == (a.specificity() < b.specificity())
 }
@@ -44,11 +47,11 @@ test "narrowing any one part makes a trigger more specific" (plain: PlainTrigger
     }
   }
 
-  for i, need in plain.flags {
-    if need != :ignored { continue }
-    for other in [Need.on, :off] {
+  for flag in 0..64 {
+    if plain.flags.has(flag) { continue }
+    for is_on in [true, false] {
       var narrower = copy plain
-      narrower.flags[i] = other
+      narrower.flags[flag] = is_on
       expect narrower.trigger().specificity() > specificity
     }
   }
