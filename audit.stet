@@ -4,7 +4,7 @@ part proofs/audit
 
 import ./keymap { Keymap, is_at_least }
 import ./search { Input, find_input, is_longest, may_overlap }
-import ./stroke { Sequence }
+import ./stroke { Sequence, max_strokes }
 import ./trigger { Context, Trigger, example, specificity_follows_rank }
 
 pub type ConflictKind =
@@ -54,18 +54,15 @@ pub fn conflicts_in<Command: Plain>(keymap: Keymap<Command>) -> List<Conflict> {
     }
 
     invariant every done in 0..binding { lists_all_of(conflicts, triggers, done) }
-    invariant is_in_order(conflicts)
 
     rivals = betters(triggers, binding)
     winning = find_input([own], rivals)
-    proof search_decides_running(triggers, binding, rivals, winning)
     found: List<Conflict> = if winning is none {
       [hidden_conflict(keymap, binding)]
     } else {
       ambiguities(triggers, binding, rivals)
     }
 
-    proof binding_is_done(conflicts, found, triggers, binding)
     conflicts.append(found)
   }
 
@@ -101,8 +98,8 @@ fn ambiguities(triggers: [Trigger], binding: Size, rivals: [Trigger]) -> List<Co
       conflict.binding == binding and conflict.winner < winner and is_real(triggers, conflict)
     }
 
+    // No tie with an earlier winner has been missed, and no wait for one.
     invariant lists_ambiguities(conflicts, triggers, binding, winner)
-    invariant is_in_order(conflicts)
 
     proof conflicts_overlap(triggers, binding, winner)
     if may_overlap(own, other) and ambiguity(triggers, binding, rivals, winner) is some(conflict) {
@@ -225,10 +222,6 @@ fn betters(triggers: [Trigger], position: Size) -> List<Trigger> {
   own = triggers[position]
   var found = List<Trigger>()
   for i, other in triggers {
-    invariant every rival in found {
-      any j in 0..i { rival == triggers[j] and is_better(triggers, j, position) }
-    }
-
     invariant every j in 0..i {
       if is_better(triggers, j, position) { found.has(triggers[j]) }
     }

@@ -55,8 +55,8 @@ pub fn find_input(wanted: [Trigger], unwanted: [Trigger]) -> Input? {
   var guess = Guess {}, zones = unwanted.map(zone_of), size: StrokeCount = 0
   proof search_begins(guess, zones, unwanted)
   for done, trigger in wanted {
+    // The guess and the zones leave just the inputs that suit the triggers so far.
     invariant stands_for(guess, zones, wanted[..done], unwanted)
-    invariant is_longest(wanted[..done], size)
 
     zone = zone_of(trigger)
     if zone.excludes(guess) {
@@ -114,11 +114,6 @@ fn require_keys(edit zones: List<Zone>, size: StrokeCount) {
   }
 
   for lane in 0..size {
-    invariant every input: Bits {
-      is_covered(zones, input)
-        == (is_covered(old zones, input) or not has_keys(input.strokes, lane))
-    }
-
     spec before = zones
     zones.push(stroke_zone(0, u64(0xfc) << (16 * lane)))
     zones.push(stroke_zone(u64(0xe0) << (16 * lane), u64(0xe0) << (16 * lane)))
@@ -166,6 +161,7 @@ fn escape(zones: [Zone], guess: Guess) -> Answer {
   spec var first_cause = Bits {}
   spec var last_cause = Bits {}
   for tried, values in [away, bit.without(away)] {
+    // Each value that has been tried led to a dead end, and `causes` has the causes of them all.
     invariant causes == first_cause.union(last_cause)
     invariant if tried == 0 {
       first_cause == Bits {}

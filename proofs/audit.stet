@@ -83,39 +83,6 @@ proof fn betters_decide_winning(rivals: [Trigger], triggers: [Trigger], position
 
   prove every input: Input {
     wins_front(triggers, position, input) == input.separates([triggers[position]], rivals)
-  } by {
-    cases wins_front(triggers, position, input)
-  }
-}
-
-proof fn wins_without_rivals(triggers: [Trigger], position: Int, rivals: [Trigger], input: Input) {
-  require are_betters(rivals, triggers, position)
-  claim wins_front(triggers, position, input) == input.separates([triggers[position]], rivals)
-  claim wins_front(triggers, position, input)
-    == (input.begins_with(triggers[position])
-      and every rival in rivals { not input.begins_with(rival) })
-}
-
-proof fn search_decides_running(
-  triggers: [Trigger],
-  binding: Int,
-  rivals: [Trigger],
-  found: Input?,
-) {
-  require are_betters(rivals, triggers, binding)
-  require if found is some(input) { input.separates([triggers[binding]], rivals) }
-  require if found is none {
-    every input: Input { not input.separates([triggers[binding]], rivals) }
-  }
-
-  claim runs(triggers, binding) == (found is not none)
-
-  if found is some(winning) {
-    wins_without_rivals(triggers, binding, rivals, winning)
-  } else {
-    prove every input: Input { not wins_front(triggers, binding, input) } by {
-      wins_without_rivals(triggers, binding, rivals, input)
-    }
   }
 }
 
@@ -132,22 +99,7 @@ proof fn prefix_is_separation(
     is_shown(triggers, conflict_at(input, :prefix, binding, winner))
       == (input.separates([triggers[binding], triggers[winner]], winners_rivals + rivals)
         and input.strokes.size() == triggers[winner].pattern.size)
-  } by {
-    wins_without_rivals(triggers, binding, rivals, input)
-    wins_without_rivals(triggers, winner, winners_rivals, input)
-    separates_both(input, triggers[binding], rivals, triggers[winner], winners_rivals)
   }
-}
-
-proof fn separates_both(
-  input: Input,
-  a: Trigger,
-  a_rivals: [Trigger],
-  b: Trigger,
-  b_rivals: [Trigger],
-) {
-  claim input.separates([a, b], b_rivals + a_rivals)
-    == (input.separates([a], a_rivals) and input.separates([b], b_rivals))
 }
 
 proof fn tie_is_separation(
@@ -162,8 +114,6 @@ proof fn tie_is_separation(
     is_shown(triggers, conflict_at(input, :tie, binding, winner))
       == (input.separates([triggers[binding], triggers[winner]], winners_rivals)
         and input.strokes.size() == triggers[winner].pattern.size)
-  } by {
-    wins_without_rivals(triggers, winner, winners_rivals, input)
   }
 }
 
@@ -210,30 +160,6 @@ proof fn conflicts_overlap(triggers: [Trigger], binding: Size, winner: Size) {
     if conflict.winner == winner and is_ambiguity_of(triggers, binding, conflict) {
       may_overlap(triggers[binding], triggers[winner])
     }
-  } by {
-    ambiguity_has_one_kind(triggers, binding, conflict)
-  }
-}
-
-proof fn binding_is_done(
-  before: [Conflict],
-  found: [Conflict],
-  triggers: [Trigger],
-  binding: Size,
-) {
-  require every done in 0..binding { lists_all_of(before, triggers, done) }
-  require lists_all_of(found, triggers, binding)
-  claim every done in 0..binding + 1 { lists_all_of(before + found, triggers, done) } by {
-    joining_loses_none(before, found, triggers, done)
-  }
-}
-
-proof fn joining_loses_none(a: [Conflict], b: [Conflict], triggers: [Trigger], binding: Int) {
-  require lists_all_of(a, triggers, binding) or lists_all_of(b, triggers, binding)
-  claim lists_all_of(a + b, triggers, binding)
-
-  prove every conflict: Conflict {
-    if lists(a, conflict) or lists(b, conflict) { lists(a + b, conflict) }
   }
 }
 
@@ -245,10 +171,8 @@ proof fn whole_input_matches(trigger: Trigger, input: Input) {
 }
 
 proof fn all_are_first(strokes: Sequence) {
-  claim every count in 0..=4 {
+  claim every count in 0..=max_strokes {
     if count >= strokes.size() { strokes.first(count) == strokes }
-  } by {
-    cases count
   }
 }
 
@@ -266,7 +190,6 @@ proof fn wins_in_keymap<Command: Plain>(keymap: Keymap<Command>, position: Size,
   claim wins_front(keymap.triggers(), position, input)
     == keymap.wins(position, input.strokes.first(size), input.context)
 
-  prove every i, binding in keymap.bindings { keymap.triggers()[i] == binding.trigger }
   prove every binding in keymap.bindings {
     if binding.trigger.pattern.size == size {
       input.begins_with(binding.trigger)
@@ -329,9 +252,6 @@ proof fn real_in_keymap<Command: Plain>(keymap: Keymap<Command>, conflict: Confl
     wins_in_keymap(keymap, conflict.binding, conflict.input())
     whole_input_matches(own, conflict.input())
     specificity_follows_rank(own, keymap.bindings[conflict.winner].trigger)
-    prove is_shown(keymap.triggers(), conflict) == conflict.is_shown_in(keymap) by {
-      cases conflict.kind
-    }
   }
 }
 
@@ -359,16 +279,6 @@ proof fn finding_shows<Command: Plain>(keymap: Keymap<Command>, conflict: Confli
 
   only_the_winner_is_found(keymap, conflict.winner, conflict.strokes, conflict.context)
   all_are_first(conflict.strokes)
-  if keymap.bindings.get(conflict.binding) is some(own)
-      and keymap.bindings.get(conflict.winner) is some(other) {
-    only_the_winner_is_found(
-      keymap,
-      conflict.binding,
-      conflict.strokes.first(own.trigger.pattern.size),
-      conflict.context,
-    )
-    specificity_follows_rank(own.trigger, other.trigger)
-  }
 }
 
 proof fn complete_in_keymap<Command: Plain>(keymap: Keymap<Command>, listed: [Conflict]) {
@@ -380,16 +290,12 @@ proof fn complete_in_keymap<Command: Plain>(keymap: Keymap<Command>, listed: [Co
 
   prove every binding in 0..keymap.bindings.size {
     keymap.can_run(binding) or lists_as_hidden(listed, binding)
-  } by {
-    runs_in_keymap(keymap, binding)
-    prove lists_all_of(listed, keymap.triggers(), binding)
   }
 
   prove every conflict: Conflict {
     if conflict.kind != :hidden and conflict.is_real_in(keymap) { lists(listed, conflict) }
   } by {
     real_in_keymap(keymap, conflict)
-    prove conflict.binding < keymap.bindings.size and conflict.winner < keymap.bindings.size
     prove lists_all_of(listed, keymap.triggers(), conflict.binding)
   }
 }

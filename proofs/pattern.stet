@@ -75,7 +75,6 @@ internal proof fn matching_is_fitting(pattern: Pattern, strokes: Sequence) {
   require strokes.size() >= pattern.size
   claim pattern.agrees_with(strokes) == fits_masks(strokes.bits, pattern)
 
-  prove (pattern.mask & ~lanes(strokes.size())) == 0 by { more_lanes(pattern.size, strokes.size()) }
   prove (pattern.differences(strokes) == 0) == fits_masks(strokes.bits, pattern) by {
     folding_is_fitting(
       strokes.bits,

@@ -106,11 +106,7 @@ proof fn closed_pairs_are_held(either: u64, known: u64, down: u64, strokes: u64)
 
   claim holds_pairs(either, strokes)
 
-  prove (unmet & ~(known >> 4)) == 0
   prove unmet == 0
-  prove (either & down & ~strokes) == 0
-  prove ((either <<% 4) & down & ~strokes) == 0
-  prove (either & (down >> 4) & ~(strokes >> 4)) == 0
 }
 
 proof fn answer_carries_over(zones: [Zone], guess: Guess, bit: Bits, values: Bits, answer: Answer) {
@@ -151,8 +147,6 @@ proof fn both_ways_are_dead(
 
   claim is_dead_end(zones, guess, first.union(last).without(bit))
 
-  prove first.without(guess.known.union(bit)).is_empty()
-  prove last.without(guess.known.union(bit)).is_empty()
   prove first.union(last).without(bit).without(guess.known).is_empty() by {
     causes_are_known(first, last, guess.known, bit)
   }

@@ -80,11 +80,6 @@ proof fn examples_show_masks(a: Pattern, b: Pattern) {
 // A pattern tests all of a key's bits, or none.
 proof fn keys_are_whole(pattern: Pattern) {
   claim ((pattern.mask ^ (pattern.mask >> 1)) & 0x007f_007f_007f_007f) == 0
-
-  lanes_are_valid(pattern, 0)
-  lanes_are_valid(pattern, 1)
-  lanes_are_valid(pattern, 2)
-  lanes_are_valid(pattern, 3)
 }
 
 proof fn condition_is_narrower(a: Trigger, b: Trigger) {
@@ -128,40 +123,10 @@ proof fn narrower_pattern_counts_more(a: Pattern, b: Pattern) {
 
   counts_by_step(a)
   counts_by_step(b)
-  prove lane_of(a, 0) != lane_of(b, 0)
-    or lane_of(a, 1) != lane_of(b, 1)
-    or lane_of(a, 2) != lane_of(b, 2)
-    or lane_of(a, 3) != lane_of(b, 3)
   narrower_step_counts_more(a, b, 0)
   narrower_step_counts_more(a, b, 1)
   narrower_step_counts_more(a, b, 2)
   narrower_step_counts_more(a, b, 3)
-}
-
-// What one lane adds to the named keys, and to the strictness.
-spec fn counts_at(pattern: Pattern, i: Int) -> (Int, Int) {
-  opaque
-  if not (0 <= i < pattern.size) { return (0, 0) }
-  (Int(pattern.at(i).key is not none), step_strictness(pattern.at(i)))
-}
-
-proof fn counts_by_step(pattern: Pattern) {
-  claim named_keys(pattern)
-    == counts_at(pattern, 0).0
-      + counts_at(pattern, 1).0
-      + counts_at(pattern, 2).0
-      + counts_at(pattern, 3).0
-  claim strictness(pattern)
-    == counts_at(pattern, 0).1
-      + counts_at(pattern, 1).1
-      + counts_at(pattern, 2).1
-      + counts_at(pattern, 3).1
-
-  steps = range_list(0, pattern.size)
-  prove named_keys(pattern) == steps.sum(i => counts_at(pattern, i).0)
-  prove strictness(pattern) == steps.sum(i => counts_at(pattern, i).1)
-  prove every i in pattern.size..max_strokes { counts_at(pattern, i) == (0, 0) }
-  prove steps == [0] or steps == [0, 1] or steps == [0, 1, 2] or steps == [0, 1, 2, 3]
 }
 
 spec fn counts_more(a: Step, b: Step) -> Bool {
@@ -192,7 +157,6 @@ proof fn narrower_step_counts_more(a: Pattern, b: Pattern, i: Int) {
   lanes_are_valid(b, i)
   narrower_lane_counts_more(lane_of(a, i), lane_of(b, i))
   prove lane_of(a, i) == lane_of(b, i) or (i < a.size and counts_more(a.at(i), b.at(i)))
-  prove if lane_of(a, i) == lane_of(b, i) and i < a.size { a.at(i) == b.at(i) }
 }
 
 proof fn narrower_lane_counts_more(a: Lane, b: Lane) {
@@ -203,19 +167,4 @@ proof fn narrower_lane_counts_more(a: Lane, b: Lane) {
 
   lane_is_counted(a.value, a.mask, a.either)
   lane_is_counted(b.value, b.mask, b.either)
-  narrower_pair_counts_more(a, b, 0)
-  narrower_pair_counts_more(a, b, 1)
-  narrower_pair_counts_more(a, b, 2)
-  narrower_pair_counts_more(a, b, 3)
-}
-
-proof fn narrower_pair_counts_more(a: Lane, b: Lane, left: Int) {
-  require is_lane(a.value, a.mask, a.either), is_lane(b.value, b.mask, b.either), 0 <= left < 4
-  require asks_as_much(a.value, a.mask, a.either, b.value, b.mask, b.either)
-
-  spec gain = pair_strictness(unpack(a.value, a.mask, a.either), left)
-    - pair_strictness(unpack(b.value, b.mask, b.either), left)
-  spec differences = (a.value ^ b.value) | (a.mask ^ b.mask) | (a.either ^ b.either)
-  claim gain >= 0 by { cases left }
-  claim gain > 0 or (differences & (u16(0x1100) <<% left)) == 0 by { cases left }
 }

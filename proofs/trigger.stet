@@ -48,13 +48,38 @@ proof fn lane_is_counted(value: u16, mask: u16, either: u16) {
     == step_strictness(unpack(value, mask, either))
 }
 
+// What one lane adds to the named keys, and to the strictness.
+spec fn counts_at(pattern: Pattern, i: Int) -> (Int, Int) {
+  opaque
+  if not (0 <= i < pattern.size) { return (0, 0) }
+  (Int(pattern.at(i).key is not none), step_strictness(pattern.at(i)))
+}
+
+proof fn counts_by_step(pattern: Pattern) {
+  claim named_keys(pattern)
+    == counts_at(pattern, 0).0
+      + counts_at(pattern, 1).0
+      + counts_at(pattern, 2).0
+      + counts_at(pattern, 3).0
+  claim strictness(pattern)
+    == counts_at(pattern, 0).1
+      + counts_at(pattern, 1).1
+      + counts_at(pattern, 2).1
+      + counts_at(pattern, 3).1
+
+  steps = range_list(0, pattern.size)
+  prove named_keys(pattern) == steps.sum(i => counts_at(pattern, i).0)
+  prove strictness(pattern) == steps.sum(i => counts_at(pattern, i).1)
+  prove every i in pattern.size..max_strokes { counts_at(pattern, i) == (0, 0) }
+  prove steps == [0] or steps == [0, 1] or steps == [0, 1, 2] or steps == [0, 1, 2, 3]
+}
+
 proof fn step_is_counted(pattern: Pattern, i: Int) {
   require 0 <= i < max_strokes
-  claim lane(pattern.mask & 0x0001_0001_0001_0001, i).count_ones()
-    == Int(i < pattern.size and pattern.at(i).key is not none)
+  claim lane(pattern.mask & 0x0001_0001_0001_0001, i).count_ones() == counts_at(pattern, i).0
   claim 2 * lane(pattern.mask & 0xff00_ff00_ff00_ff00, i).count_ones()
       - lane(pattern.either, i).count_ones()
-    == (if i < pattern.size { step_strictness(pattern.at(i)) } else { 0 })
+    == counts_at(pattern, i).1
 
   lanes_are_valid(pattern, i)
   lane_of_masked(pattern.mask, i)
@@ -68,20 +93,17 @@ proof fn lane_of_masked(word: u64, i: Int) {
 }
 
 proof fn steps_are_counted(pattern: Pattern) {
-  claim (pattern.mask & 0x0001_0001_0001_0001).count_ones() == named_keys(pattern) by {
-    cases pattern.size
-  }
+  claim (pattern.mask & 0x0001_0001_0001_0001).count_ones() == named_keys(pattern)
 
   claim 2 * (pattern.mask & 0xff00_ff00_ff00_ff00).count_ones() - pattern.either.count_ones()
-      == strictness(pattern) by {
-    cases pattern.size
-  }
+    == strictness(pattern)
 
   claim strictness(pattern) >= 0
 
   ones_by_lane(pattern.mask & 0x0001_0001_0001_0001)
   ones_by_lane(pattern.mask & 0xff00_ff00_ff00_ff00)
   ones_by_lane(pattern.either)
+  counts_by_step(pattern)
   step_is_counted(pattern, 0)
   step_is_counted(pattern, 1)
   step_is_counted(pattern, 2)

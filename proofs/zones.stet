@@ -42,10 +42,6 @@ spec fn has_keys(strokes: u64, count: Int) -> Bool {
   }
 }
 
-proof fn zone_is_added(zones: [Zone], zone: Zone, input: Bits) {
-  claim is_covered(zones + [zone], input) == (is_covered(zones, input) or zone.has(input))
-}
-
 proof fn pair_is_required(before: [Zone], after: [Zone], either: u64, index: Int) {
   require 0 <= index < 64
 
@@ -58,7 +54,6 @@ proof fn pair_is_required(before: [Zone], after: [Zone], either: u64, index: Int
         == (is_covered(before, input) or not holds_first_pairs(either, input.strokes, index + 1))
       and (is_covered(after, input) or not is_covered(before, input))
   } by {
-    zone_is_added(before, stroke_zone(0, left | (left <<% 4)), input)
     stroke_zone_has(0, left | (left <<% 4), input)
     next_pair(either, input.strokes, index)
   }
@@ -73,10 +68,8 @@ proof fn next_pair(either: u64, strokes: u64, index: Int) {
 
   spec left = either & (u64(1) <<% index)
   claim holds_first_pairs(either, strokes, index + 1)
-      == (holds_first_pairs(either, strokes, index)
-        and (left == 0 or (strokes & (left | (left <<% 4))) != 0)) by {
-    cases index
-  }
+    == (holds_first_pairs(either, strokes, index)
+      and (left == 0 or (strokes & (left | (left <<% 4))) != 0))
 }
 
 proof fn key_is_required(before: [Zone], after: [Zone], lane: Int) {
@@ -92,8 +85,6 @@ proof fn key_is_required(before: [Zone], after: [Zone], lane: Int) {
         == (is_covered(before, input) or not has_keys(input.strokes, lane + 1))
       and (is_covered(after, input) or not is_covered(before, input))
   } by {
-    zone_is_added(before, too_low, input)
-    zone_is_added(before + [too_low], too_high, input)
     next_key(input, lane)
   }
 }
@@ -113,13 +104,6 @@ proof fn search_begins(guess: Guess, zones: [Zone], unwanted: [Trigger]) {
   require guess.known == Bits {}, zones.size == unwanted.size
   require every i, trigger in unwanted { zones[i] == zone_of(trigger) }
   claim stands_for(guess, zones, [], unwanted)
-
-  prove every input: Bits {
-    is_solution([], unwanted, input) == (guess.allows(input) and not is_covered(zones, input))
-  } by {
-    prove guess.allows(input)
-    prove every i in 0..zones.size { zones[i].has(input) == is_in(unwanted[i], input) }
-  }
 }
 
 proof fn deciding_a_zone(guess: Guess, zone: Zone, input: Bits) {
@@ -127,8 +111,6 @@ proof fn deciding_a_zone(guess: Guess, zone: Zone, input: Bits) {
   claim (guess.decide(zone.exact_bits(), zone.value).allows(input)
       and holds_pairs(zone.either, input.strokes))
     == (guess.allows(input) and zone.has(input))
-
-  prove agree_on(guess.known.intersection(zone.exact_bits()), guess.values, zone.value)
 
   deciding_bits(guess, zone.exact_bits(), zone.value, input)
 }
@@ -166,9 +148,6 @@ proof fn trigger_is_added(
   } by {
     deciding_a_zone(guess, zone, input)
     one_more_is_wanted(wanted, done, unwanted, input)
-    prove is_in(wanted[done], input) == zone.has(input)
-    prove is_solution(wanted[..done], unwanted, input)
-      == (guess.allows(input) and not is_covered(before, input))
   }
 }
 
@@ -195,7 +174,6 @@ proof fn clash_leaves_no_input(
   claim every input: Input { not input.separates(wanted, unwanted) } by {
     if input.separates(wanted, unwanted) {
       separating_input_is_solution(wanted, unwanted, input)
-      one_more_is_wanted(wanted, done, unwanted, input.bits())
       excluded_is_outside(zone_of(wanted[done]), guess, input.bits())
     }
   }
@@ -208,8 +186,6 @@ proof fn zone_is_trigger(trigger: Trigger, input: Input) {
 
   size = trigger.pattern.size
   front = input.strokes.first(size)
-  prove front.list().size == min(size, input.strokes.size())
-  prove front.size() == min(size, input.strokes.size())
   if size <= input.strokes.size() {
     matching_is_fitting(trigger.pattern, front)
     later_lanes_are_ignored(trigger, input.bits(), size)
@@ -238,7 +214,7 @@ proof fn later_lanes_are_ignored(trigger: Trigger, input: Bits, size: StrokeCoun
 
 proof fn pairs_stay_in_their_lanes(either: u64, strokes: u64, size: StrokeCount) {
   require (either & 0xf0ff_f0ff_f0ff_f0ff) == 0, (either & ~lanes(size)) == 0
-  claim holds_pairs(either, strokes & lanes(size)) == holds_pairs(either, strokes) by { cases size }
+  claim holds_pairs(either, strokes & lanes(size)) == holds_pairs(either, strokes)
 }
 
 proof fn zones_are_triggers(triggers: [Trigger], input: Input) {
@@ -260,19 +236,11 @@ proof fn separating_input_is_solution(wanted: [Trigger], unwanted: [Trigger], in
   claim every trigger in wanted { trigger.pattern.size <= input.strokes.size() }
 
   zones_are_triggers(wanted, input)
-  zones_are_triggers(unwanted, input)
-}
-
-proof fn sequence_has_keys(strokes: Sequence, size: StrokeCount) {
-  require size <= strokes.size()
-  claim has_keys(strokes.bits, size) by { cases size }
 }
 
 proof fn keys_make_a_sequence(bits: u64, size: StrokeCount) {
   require has_keys(bits, size)
-  claim Sequence.from_bits(bits & lanes(size)) is some(strokes) and strokes.size() == size by {
-    cases size
-  }
+  claim Sequence.from_bits(bits & lanes(size)) is some(strokes) and strokes.size() == size
 }
 
 proof fn solution_separates(wanted: [Trigger], unwanted: [Trigger], bits: Bits, input: Input) {
@@ -290,7 +258,6 @@ proof fn solution_separates(wanted: [Trigger], unwanted: [Trigger], bits: Bits, 
   }
 
   prove every trigger in unwanted { not input.begins_with(trigger) } by {
-    zone_is_trigger(trigger, input)
     later_lanes_are_ignored(trigger, bits, size)
   }
 }
@@ -329,7 +296,6 @@ proof fn answer_is_right(
   match answer {
     :found(bits) => {
       keys_make_a_sequence(bits.strokes, size)
-      prove is_solution(wanted, unwanted, bits)
       if Sequence.from_bits(bits.strokes & lanes(size)) is some(strokes) {
         solution_separates(wanted, unwanted, bits, Input { strokes, context: bits.context })
       }
@@ -338,7 +304,6 @@ proof fn answer_is_right(
       prove every input: Input { not input.separates(wanted, unwanted) } by {
         if input.separates(wanted, unwanted) {
           separating_input_is_solution(wanted, unwanted, input)
-          sequence_has_keys(input.strokes, size)
           dead_end_covers_guess(zones, guess, cause, input.bits())
         }
       }
@@ -349,8 +314,6 @@ proof fn answer_is_right(
 proof fn dead_end_covers_guess(zones: [Zone], guess: Guess, cause: Bits, input: Bits) {
   require is_dead_end(zones, guess, cause), guess.allows(input)
   claim is_covered(zones, input)
-
-  prove agree_on(cause, input, guess.values)
 }
 
 proof fn shared_input_overlaps(a: Trigger, b: Trigger, input: Input) {
@@ -359,7 +322,6 @@ proof fn shared_input_overlaps(a: Trigger, b: Trigger, input: Input) {
   spec guess = Guess {}.decide(zone_of(a).exact_bits(), zone_of(a).value)
   claim not zone_of(b).excludes(guess)
 
-  zone_is_trigger(a, input)
   zone_is_trigger(b, input)
   deciding_a_zone(Guess {}, zone_of(a), input.bits())
   if zone_of(b).excludes(guess) { excluded_is_outside(zone_of(b), guess, input.bits()) }
