@@ -36,6 +36,7 @@ pub fn Keymap.new() -> Keymap<Command> {
 // Adds a binding for a pattern in the form that Pattern.parse reads, such as "Ctrl+K Ctrl+C".
 pub fn Keymap.bind(edit self, pattern: Str, command: Command, condition: Condition = Condition {})
     fails ParseError {
+  claim never panics
   claim if Pattern.parse(pattern) fails problem { fails problem }
   claim if fails { identical(self, old self) }
   claim if Pattern.parse(pattern) returns parsed {

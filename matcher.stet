@@ -25,6 +25,7 @@ pub fn Matcher.new() -> Matcher { Matcher { held: Sequence() } }
 pub fn Matcher.push(edit self, stroke: Stroke) {
   require @held.size() < max_strokes
   claim never allocates
+  claim never panics
   claim @held.list() == (old @held).list() + [stroke]
 
   @held = @held.then(stroke)
@@ -36,6 +37,7 @@ pub fn Matcher.next<Command: Plain>(
   context: Context,
 ) -> Outcome<Command> {
   claim never allocates
+  claim never panics
   claim (old @held).list() == result.strokes() + @held.list()
   claim if result is :wait | :idle {
     @held.size() < max_strokes
@@ -57,6 +59,7 @@ pub fn Matcher.flush<Command: Plain>(
   context: Context,
 ) -> Outcome<Command> {
   claim never allocates
+  claim never panics
   claim (old @held).list() == result.strokes() + @held.list()
   claim if result is :idle { @held.is_empty() } else { @held.size() < (old @held).size() }
   claim result.is_best_for(keymap, old @held, context)
