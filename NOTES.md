@@ -12,13 +12,15 @@
 4. A special case is never beaten by a more general binding, whichever was added first.
 5. A keystroke is held back only while a longer binding could still match, and handling it never allocates.
 6. Each conflict that the audit reports really happens with the strokes and the context that it gives.
-7. The audit misses no binding that is hidden or ambiguous.
+7. The audit misses no binding that is hidden or ambiguous, and never calls a binding hidden if it can run.
+8. No keymap makes the audit panic.
 
 ## Other rules
 - Strokes that were held are judged by the context and the keymap at the call that resolves them, and not those at the time that they were pressed.
 - Each modifier key that a pattern tests adds 2 to its strictness, and "either side" adds 1 for the pair.
 - A longer binding never hides a shorter one, since a timeout still runs the shorter.
 - A hidden binding has one conflict, which names the winner for one of its inputs, and its ties and waits aren't listed. A tie that a more specific binding always settles isn't a conflict.
+- `Conflict.happens_in` tries only the conflict's own input. So for `:hidden` it says that the binding loses there, and only the audit says that it can never run.
 - Names in a pattern may be in any case. `Control`, `Option`, `Cmd`, `Super`, `Win`, `Return`, `Esc` and `Del` are read too, but never printed.
 - A pattern that names a modifier key twice in one stroke is refused, and a `Condition` with a flag both on and off panics where it's made.
 - A binding can't be removed. Build a new keymap, which a Matcher can switch to at any time.

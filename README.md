@@ -66,18 +66,32 @@ Each conflict has a binding, the one that wins over it, and strokes and a contex
 With 500 bindings, bench/main.stet took 4 ns for a stroke of plain text, 26 ns for a shortcut, 110 ns for a stroke of a sequence when about 125 begin alike, and 3 ms for the audit. With 5,000, the audit took about a second. The audit is exact, so conditions that are built as a logic puzzle can make it take far longer.
 
 ## What's proved
+**Matching**
 - Every stroke is consumed by one command or handed back, in order, in a session of any length (proved.stet).
 - A pattern's masks match just the strokes that its steps describe.
-- A command that runs is that of a binding whose strokes and condition match. No binding that matches the same strokes has a higher specificity, or the same and was added later, and none matches more of the held strokes.
+- A command that runs is that of a binding whose strokes and condition match. No binding that matches the same strokes is more specific, or as specific and added later, and none matches more of the held strokes. "More specific" is the order given above, counted from a binding's steps and flags (`Trigger.rank`).
+- A binding never takes an input from a special case of itself, whichever was added first. A special case is one that matches some of its inputs, and no others (proved.stet).
 - A stroke is handed back only if no binding matches the held strokes or a front part of them.
 - `next` waits exactly when the held strokes begin a longer binding whose condition holds.
-- `push`, `next` and `flush` never allocate.
+- `push`, `next` and `flush` never allocate, and never panic, apart from the check below.
 
-The keymap's and the matcher's proofs are checked here for two types of command, Int and the demo's.
+**Adding a binding**
+- `add` appends its binding, and leaves the others as they were.
+- `bind` does the same with the pattern that `Pattern.parse` reads, and with your condition and command. If the text is refused, it fails with the parser's error and changes nothing. No text makes it panic. That the parser reads the text rightly is only tested.
 
-**Checked on every call.** The audit tries each conflict's strokes and context on the keymap before it reports them, and would panic if they didn't show it. `push` panics if four strokes are already held, which can't happen if you call `next` after each push.
+**The audit,** for any keymap
+- In each conflict, the winner wins the given strokes in the given context, and the other binding loses, ties or waits there as the kind says.
+- A binding is listed as hidden exactly if it wins no strokes in any context.
+- For every other binding, each tie and each wait is listed, if on some input the later or longer binding really wins.
+- Conflicts are in the order of their bindings, and no pair is listed twice.
+- The audit ends and doesn't panic. That doesn't limit its time, and it assumes enough stack for the search, which recurses once for each of an input's 128 bits at most.
 
-**Only tested,** against a plain model on small keymaps:
-- How specificity is counted, apart from more strokes coming first, and that a special case always beats a more general binding.
-- That the audit misses no conflict, and that a binding which it calls hidden can't run on any other input.
-- Reading patterns from text, as `bind` does, printing them, and the keys' codes.
+The proofs about a keymap are checked here for two types of command, Int and the demo's, and those in proved.stet just for Int. None covers running out of memory.
+
+**Checked on every call.** `push` panics if four strokes are already held, which can't happen if you call `next` until `:wait` or `:idle` after each push. A `Key`, `Step` or `Condition` is checked where it's made, and so is the room or the index for a `Pattern`'s or a `Sequence`'s `then` and `at`.
+
+**Only tested**
+- Reading patterns from text, and printing patterns, errors and conflicts. Each name of a key or a modifier is compared with its HID code, in tables that were written by hand.
+- That typing a conflict's strokes into a `Matcher`, one by one, runs the winner. The proofs cover who wins those strokes, and each call by itself.
+
+The tests also compare matching and the audit with a plain model that uses no masks, on keymaps of up to 60 bindings for the audit.
