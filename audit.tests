@@ -60,6 +60,23 @@ test "a binding is hidden by 65 that use every flag, and by no fewer" {
   expect audit_of(bindings).is_empty()
 }
 
+// Escape does one thing in a panel with a selection, another in a panel without, and a third when
+// no panel has the focus. That leaves nothing for the plain Escape.
+test "a binding that 32 panels hide between them is found in good time" {
+  var bindings: List<(Str, Condition)> = [("Escape", always)], any_focus: Context = 0
+  for panel in 0..32 {
+    has_selection = u64(1) << (2 * panel)
+    has_focus = u64(2) << (2 * panel)
+    bindings.push(("Escape", Condition { on: has_focus | has_selection }))
+    bindings.push(("Escape", Condition { on: has_focus, off: has_selection }))
+    any_focus |= has_focus
+  }
+
+  bindings.push(("Escape", Condition { off: any_focus }))
+  expect audit_of(bindings).filter(found => found.kind == :hidden)
+    == [conflict(:hidden, 0, 65, "Escape", 0)]
+}
+
 test "equally specific bindings tie where they overlap" {
   conflicts = audit_of([("F2", Condition { on: selection }), ("F2", Condition { on: read_only })])
   expect conflicts == [conflict(:tie, 0, 1, "F2", selection | read_only)]
