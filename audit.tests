@@ -1,5 +1,7 @@
+import random
 import ./matcher { Matcher }
 import ./model { PlainTrigger, all_contexts, list_of, typed, winner }
+import ./panels { covering_conditions, stray_condition }
 import ./stroke { Stroke }
 import ./trigger { Condition }
 import ./worlds { WideWorld, World, numbered_keymap }
@@ -75,6 +77,25 @@ test "a binding that 32 panels hide between them is found in good time" {
   bindings.push(("Escape", Condition { off: any_focus }))
   expect audit_of(bindings).filter(found => found.kind == :hidden)
     == [conflict(:hidden, 0, 65, "Escape", 0)]
+}
+
+// Trying each mix of the panels' states would take far longer than a test may.
+test "panels don't multiply the work, however they're laid out and numbered" {
+  var rng = random.new(each(0..24))
+  var conditions = covering_conditions(edit rng)
+  for _ in 0..rng.below(6) { conditions.push(stray_condition(edit rng)) }
+
+  // The plain binding can run just if a context is left for it.
+  is_hidden = rng.below(4) > 0
+  if not is_hidden {
+    spared = conditions[rng.below(conditions.size)].on
+    conditions.retain(condition => not condition.holds(spared))
+  }
+
+  rng.shuffle(edit conditions)
+  conflicts = audit_of(([always] + conditions).map(condition => ("Escape", condition)))
+  expect conflicts.filter(found => found.binding == 0).map(found => found.kind)
+    == if is_hidden { [ConflictKind.hidden] } else { [] }
 }
 
 test "equally specific bindings tie where they overlap" {
