@@ -63,7 +63,7 @@ Each conflict has a binding, the one that wins over it, and strokes and a contex
 | `:prefix` | Has to wait, because a longer one begins with its strokes |
 
 ## Speed
-With 500 bindings, bench/main.stet took 4 ns for a stroke of plain text, 26 ns for a shortcut, 110 ns for a stroke of a sequence when about 125 begin alike, and 3 ms for the audit. With 5,000, the audit took about a second. The audit is exact, so conditions that are built as a logic puzzle can make it take far longer.
+With 500 bindings, bench/main.stet took 4 ns for a stroke of plain text, 26 ns for a shortcut, 110 ns for a stroke of a sequence when about 125 begin alike, and 3 ms for the audit. With 5,000, the audit took about a second. The audit is exact, so its time has no useful bound. Dozens of panels that each bind the same key take tens of milliseconds, but conditions that are built as a logic puzzle can take far longer.
 
 ## What's proved
 **Matching**

@@ -26,6 +26,12 @@ type Zone { value: Bits, mask: Bits, either: u64 = 0 }
 // A dead end comes with the bits that caused it.
 type Answer = found(Bits) | dead_end(Bits)
 
+// The bits that have caused dead ends so far, and how many each has. It only steers the search, and
+// can't change whether there's an answer.
+type Blame { bits: Bits = Bits {}, counts: [u32; input_size] = [0; input_size] }
+
+const input_size = 128
+
 // Whether the trigger matches the first of the input's strokes, in its context.
 pub spec fn Input.begins_with(self, trigger: Trigger) -> Bool {
   opaque
@@ -74,7 +80,8 @@ pub fn find_input(wanted: [Trigger], unwanted: [Trigger]) -> Input? {
 
   spec without_keys = zones
   require_keys(edit zones, size)
-  answer = escape(zones, guess)
+  var blame = Blame {}
+  answer = escape(zones, guess, edit blame)
   proof answer_is_right(guess, without_keys, zones, wanted, unwanted, size, answer)
 
   :found(bits) = answer else return none
@@ -134,7 +141,7 @@ pub fn may_overlap(a: Trigger, b: Trigger) -> Bool {
 }
 
 // Completes a guess so that it's outside every zone.
-fn escape(zones: [Zone], guess: Guess) -> Answer {
+fn escape(zones: [Zone], guess: Guess, edit blame: Blame) -> Answer {
   claim if result is :found(bits) { guess.allows(bits) and not is_covered(zones, bits) }
   claim if result is :dead_end(cause) { is_dead_end(zones, guess, cause) }
   claim terminates
@@ -145,12 +152,18 @@ fn escape(zones: [Zone], guess: Guess) -> Answer {
 
   // The zone with the fewest ways out comes first, so that forced moves are made before free ones.
   tightest = near.min_by(zone => zone.open_bits(guess).count()) else return :found(guess.values)
-  open = tightest.open_bits(guess)
-  if open.is_empty() {
+  ways_out = tightest.open_bits(guess)
+  if ways_out.is_empty() {
     proof no_way_out(zones, tightest, guess)
-    return :dead_end(tightest.read_bits().intersection(guess.known))
+    culprits = tightest.read_bits().intersection(guess.known)
+    blame.add(culprits)
+    return :dead_end(culprits)
   }
 
+  // A free move goes to the bit that has caused the most dead ends. That's one that ties others
+  // together, such as a panel's focus. If each panel's own flags were decided before it, the same
+  // dead end would be met again for every mix of them.
+  open = if ways_out.count() == 1 { ways_out } else { blame.worst_open(near, guess) else ways_out }
   bit = open.lowest()
   prove not bit.is_empty() and bit.intersection(guess.known).is_empty() by {
     lowest_is_new(open, guess.known)
@@ -179,7 +192,7 @@ fn escape(zones: [Zone], guess: Guess) -> Answer {
     proof knows_more(guess.known, bit, next.known)
 
     // allow(deep-input): each level decides one more of the 128 bits.
-    answer = escape(near, next)
+    answer = escape(near, next, edit blame)
 
     // If this bit had no part in a dead end, its other value leads to the same one. Without that
     // test, each unrelated binding could double the time.
@@ -195,6 +208,48 @@ fn escape(zones: [Zone], guess: Guess) -> Answer {
 
   proof both_ways_are_dead(near, guess, open, away, first_cause, last_cause)
   :dead_end(causes.without(bit))
+}
+
+fn Blame.add(edit self, cause: Bits) {
+  @bits = @bits.union(cause)
+  for index in 0..input_size {
+    // A count that stops at its limit still marks one of the worst bits.
+    if not cause.intersection(Bits.at(index)).is_empty() {
+      @counts[index] = @counts[index].saturating_add(1)
+    }
+  }
+}
+
+// Returns the most blamed of the bits that could take the guess out of a zone, if any is blamed.
+fn Blame.worst_open(self, zones: [Zone], guess: Guess) -> Bits? {
+  claim if result is some(bit) {
+    not bit.is_empty() and bit.intersection(guess.known).is_empty()
+  }
+
+  // Most searches never meet a dead end.
+  if @bits.is_empty() { return none }
+
+  var open = Bits {}
+  for zone in zones {
+    invariant open.intersection(guess.known).is_empty()
+
+    open = open.union(zone.open_bits(guess))
+  }
+
+  var worst: Bits? = none, most: u32 = 0
+  for index, count in @counts {
+    invariant if worst is some(bit) {
+      not bit.is_empty() and bit.intersection(guess.known).is_empty()
+    }
+
+    bit_if_open = open.intersection(Bits.at(index))
+    if count > most and not bit_if_open.is_empty() {
+      worst = bit_if_open
+      most = count
+    }
+  }
+
+  worst
 }
 
 fn Guess.decide(self, bits: Bits, values: Bits) -> Guess {
@@ -237,6 +292,17 @@ fn Zone.open_bits(self, guess: Guess) -> Bits {
   down = guess.values.strokes
   unmet = @either & ~(down | (down >> 4))
   @exact_bits().union(Bits { strokes: unmet | (unmet <<% 4) }).without(guess.known)
+}
+
+// The strokes' bits are numbered first, and then the context's.
+fn Bits.at(index: Int) -> Bits {
+  require 0 <= index < input_size
+
+  if index < 64 {
+    Bits { strokes: u64(1) << index }
+  } else {
+    Bits { context: u64(1) << (index - 64) }
+  }
 }
 
 fn Bits.union(self, other: Bits) -> Bits {
