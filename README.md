@@ -54,7 +54,7 @@ Push each stroke, and call `next` until it says `:wait` or `:idle`. Pass the con
 The matcher waits while the held strokes begin a longer binding. It has no clock, so when you've waited long enough, call `flush` until it says `:idle`. When a sequence breaks off, the longest binding at its front runs, or else its first stroke is handed back, and the rest are matched afresh.
 
 ## The audit
-Each conflict has a binding, the one that wins over it, and strokes and a context that show it.
+Each conflict has a binding, the one that wins over it, and strokes and a context that show it. Typing them runs the winner, though only at the timeout if they also begin a longer binding.
 
 | Kind | The binding |
 |-|-|
@@ -81,6 +81,7 @@ With 500 bindings, bench/main.stet took 4 ns for a stroke of plain text, 26 ns f
 
 **The audit,** for any keymap
 - In each conflict, the winner wins the given strokes in the given context, and the other binding loses, ties or waits there as the kind says.
+- Typing those strokes into a new `Matcher`, one by one, runs the winner for all of them, at once or at the timeout, and nothing before it (proved.stet).
 - A binding is listed as hidden exactly if it wins no strokes in any context.
 - For every other binding, each tie and each wait is listed, if on some input the later or longer binding really wins.
 - Conflicts are in the order of their bindings, and no pair is listed twice.
@@ -92,6 +93,7 @@ The proofs about a keymap are checked here for two types of command, Int and the
 
 **Only tested**
 - Reading patterns from text, and printing patterns, errors and conflicts. Each name of a key or a modifier is compared with its HID code, in tables that were written by hand.
-- That typing a conflict's strokes into a `Matcher`, one by one, runs the winner. The proofs cover who wins those strokes, and each call by itself.
+- That a hidden binding is listed just once.
+- That the audit of an ordinary keymap with many panels ends in good time.
 
 The tests also compare matching and the audit with a plain model that uses no masks, on keymaps of up to 60 bindings for the audit.

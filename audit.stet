@@ -17,7 +17,8 @@ pub type ConflictKind =
   | prefix
 
 // `binding` and `winner` are positions in the keymap's bindings. Typing these strokes in this
-// context runs the winner, at the expense of the other.
+// context runs the winner, at the expense of the other. If they also begin a longer binding, it
+// runs at the timeout.
 pub data Conflict {
   kind: ConflictKind,
   binding: Size,

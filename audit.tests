@@ -116,6 +116,16 @@ test "a binding that begins a longer one has to wait, if they share a context" {
     .is_empty()
 }
 
+test "a conflict's winner may itself have to wait for the timeout" {
+  var keymap = Keymap<Int>(), matcher = Matcher()
+  for i, pattern in ["A", "A", "A B"] { keymap.bind(pattern, i) }
+  expect keymap.audit()[0] == conflict(:hidden, 0, 1, "A", 0)
+
+  matcher.push(typed("A").at(0))
+  expect matcher.next(keymap, 0) == :wait
+  expect matcher.flush(keymap, 0) == :command(1, typed("A"))
+}
+
 fn plain_conflicts(
   triggers: [PlainTrigger],
   inputs: [List<Stroke>],

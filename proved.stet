@@ -4,7 +4,9 @@ must only panic explicitly
 
 // If this file doesn't import shortcuts.stet, `stet prove` lists the steps of Keymap.add as not
 // proved, though it does prove them.
-import ./shortcuts { Context, Keymap, Matcher, Sequence, Stroke, Trigger, max_strokes }
+import ./shortcuts {
+  Conflict, Context, Keymap, Matcher, Outcome, Sequence, Stroke, Trigger, max_strokes,
+}
 import ./trigger { special_case_ranks_higher }
 
 // A stroke, or none for a timeout. The keymap and the context may be different at each one.
@@ -55,6 +57,71 @@ fn drain(edit matcher: Matcher, event: Event, edit out: List<Stroke>) {
 spec fn pressed(events: [Event]) -> [Stroke] {
   last = events.last() else return []
   pressed(events[..events.size - 1]) + if last.stroke is some(stroke) { [stroke] } else { [] }
+}
+
+// Types a conflict's strokes one by one, and returns the first outcome that isn't a wait. That's
+// the winner's command, for all of the strokes. It takes a timeout if they begin a longer binding.
+pub fn outcome_of_typing(conflict: Conflict, keymap: Keymap<Int>) -> Outcome<Int> {
+  require conflict.happens_in(keymap)
+  claim never panics
+  claim result == :command(keymap.bindings[conflict.winner].command, conflict.strokes)
+
+  strokes = conflict.strokes
+  var matcher = Matcher()
+  for typed in 0..strokes.size() {
+    invariant matcher.held == strokes.first(typed)
+
+    matcher.push(strokes.at(typed))
+    proof same_strokes(matcher.held, strokes.first(typed + 1))
+    proof front_agrees(keymap.bindings[conflict.winner].trigger, strokes, typed + 1)
+    outcome = matcher.next(keymap, conflict.context)
+    if outcome is not :wait {
+      prove typed + 1 == strokes.size()
+      proof same_strokes(strokes.first(typed + 1), strokes)
+      proof winner_is_best(outcome, keymap, conflict, matcher.held)
+      return outcome
+    }
+
+    proof same_strokes(matcher.held, strokes.first(typed + 1))
+  }
+
+  prove matcher.held == strokes
+  outcome = matcher.flush(keymap, conflict.context)
+  proof winner_is_best(outcome, keymap, conflict, matcher.held)
+  outcome
+}
+
+proof fn winner_is_best(
+  outcome: Outcome<Int>,
+  keymap: Keymap<Int>,
+  conflict: Conflict,
+  left: Sequence,
+) {
+  spec strokes = conflict.strokes
+
+  require keymap.wins(conflict.winner, strokes, conflict.context)
+  require outcome.is_best_for(keymap, strokes, conflict.context)
+  require strokes.list() == outcome.strokes() + left.list()
+
+  claim outcome == :command(keymap.bindings[conflict.winner].command, strokes)
+
+  same_strokes(strokes.first(strokes.size()), strokes)
+  if outcome is :command(_, consumed) {
+    prove consumed.size() == strokes.size()
+    same_strokes(consumed, strokes)
+  }
+}
+
+proof fn same_strokes(a: Sequence, b: Sequence) {
+  require a.list() == b.list()
+  claim a == b
+}
+
+proof fn front_agrees(trigger: Trigger, strokes: Sequence, count: shortcuts.StrokeCount) {
+  require trigger.pattern.agrees_with(strokes)
+  claim trigger.pattern.agrees_with(strokes.first(count))
+
+  prove every i in 0..strokes.first(count).size() { strokes.first(count).at(i) == strokes.at(i) }
 }
 
 // Adds a binding, and returns who then wins an input. The new binding takes it just if it matches
