@@ -4,6 +4,8 @@
 - **What makes one match more specific than another?** SPEC.md doesn't say. Here it's more strokes, then more named keys (not `*`), then more context flags, and then stricter modifiers. So `Shift?+Left` with a selection beats a plain `Left`, and a global `Ctrl+S` beats a terminal's `Ctrl+*`.
 - **Should a finished shortcut wait for a longer one that begins the same way?** Here it always does, until the next stroke or the application's timeout, even if the short one asks for more context. The audit reports each such pair as ambiguous.
 - **What becomes of the strokes of a sequence that breaks off?** Here the longest finished shortcut at its front runs, or else its first stroke is handed back, and the rest are matched afresh. So `Ctrl+K` and then `Ctrl+S` still saves. Some editors swallow both.
+- **Which context judges a stroke that was held?** Here it's the context and the keymap at the call that resolves it. So if I press `Ctrl+K` in the editor, where it begins a sequence, and then click on the terminal, the timeout runs the terminal's `Ctrl+K`. The audit lists no conflict for that. An application avoids it by flushing before it changes the context. The alternative is to hand held strokes back when the context changes.
+- **Should a conflict's strokes use only keys that a keyboard has?** Here a wildcard stands for all 220 codes. So a conflict may be shown with a rare key, such as `Pad7` for `Ctrl+*` once the letters and digits are bound, or with a bare code. A wildcard isn't hidden while any code is left for it. The alternative is for the application to tell the audit which keys it has.
 
 ## Rules that must always hold
 1. No keystroke is lost, doubled or reordered. Each is consumed by one command or handed back.
@@ -16,7 +18,6 @@
 8. No keymap makes the audit panic.
 
 ## Other rules
-- Strokes that were held are judged by the context and the keymap at the call that resolves them, and not those at the time that they were pressed.
 - Each modifier key that a pattern tests adds 2 to its strictness, and "either side" adds 1 for the pair.
 - A longer binding never hides a shorter one, since a timeout still runs the shorter.
 - A hidden binding has one conflict, which names the winner for one of its inputs, and its ties and waits aren't listed. A tie that a more specific binding always settles isn't a conflict.

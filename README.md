@@ -33,7 +33,7 @@ fn main() {
 It prints `run comment`, `hand back LCtrl+K` and `run cut`. demo/main.stet is a fuller example, with a timeout and a context that changes. Build it with `stet build demo/main.stet -o tmp/demo`.
 
 ## Strokes
-The low byte is the key's USB HID usage code, which is also its SDL scancode, and the high byte is the HID report's left and right modifiers. Make one with `Stroke(key, modifiers)`, `Stroke.named` or `Stroke.from_bits`. A modifier that's pressed by itself isn't a stroke, and `from_bits` returns none for it.
+The low byte is the key's USB HID usage code, which is also its SDL scancode, and the high byte is the HID report's left and right modifiers. Make one with `Stroke(key, modifiers)`, `Stroke.named` or `Stroke.from_bits`. A modifier that's pressed by itself isn't a stroke, and `from_bits` returns none for it. SDL's media keys have scancodes above 255, which `from_bits` would read as a key with modifiers, so convert a scancode with `Key.of`, which returns none for any that isn't a key here.
 
 ## Bindings
 | Pattern | Matches |
@@ -51,7 +51,7 @@ The most specific match wins. That's the one with more strokes, then more named 
 ## Matching
 Push each stroke, and call `next` until it says `:wait` or `:idle`. Pass the context as it is at each call, since a command may have changed it.
 
-The matcher waits while the held strokes begin a longer binding. It has no clock, so when you've waited long enough, call `flush` until it says `:idle`. When a sequence breaks off, the longest binding at its front runs, or else its first stroke is handed back, and the rest are matched afresh.
+The matcher waits while the held strokes begin a longer binding. It has no clock, so when you've waited long enough, call `flush` until it says `:idle`. Do the same before anything but a command changes the context, such as a click, or the held strokes may run a command of the new context. When a sequence breaks off, the longest binding at its front runs, or else its first stroke is handed back, and the rest are matched afresh.
 
 ## The audit
 Each conflict has a binding, the one that wins over it, and strokes and a context that show it. Typing them runs the winner, though only at the timeout if they also begin a longer binding.
@@ -63,7 +63,7 @@ Each conflict has a binding, the one that wins over it, and strokes and a contex
 | `:prefix` | Has to wait, because a longer one begins with its strokes |
 
 ## Speed
-With 500 bindings, bench/main.stet took 4 ns for a stroke of plain text, 26 ns for a shortcut, 110 ns for a stroke of a sequence when about 125 begin alike, and 3 ms for the audit. With 5,000, the audit took about a second. The audit is exact, so its time has no useful bound. Dozens of panels that each bind the same key take tens of milliseconds, but conditions that are built as a logic puzzle can take far longer.
+With 500 bindings, bench/main.stet took 4 ns for a stroke of plain text, 26 ns for a shortcut, 110 ns for a stroke of a sequence when about 125 begin alike, and 3 ms for the audit. With 5,000, the audit took about a second. Adding a binding that begins with `*` is slower than adding any other, and takes milliseconds if it also ignores every modifier. The audit is exact, so its time has no useful bound. Dozens of panels that each bind the same key take tens of milliseconds, but conditions that are built as a logic puzzle can take far longer.
 
 ## What's proved
 **Matching**
