@@ -106,10 +106,7 @@ proof fn winner_is_best(
   claim outcome == :command(keymap.bindings[conflict.winner].command, strokes)
 
   same_strokes(strokes.first(strokes.size()), strokes)
-  if outcome is :command(_, consumed) {
-    prove consumed.size() == strokes.size()
-    same_strokes(consumed, strokes)
-  }
+  if outcome is :command(_, consumed) { same_strokes(consumed, strokes) }
 }
 
 proof fn same_strokes(a: Sequence, b: Sequence) {

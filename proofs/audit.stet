@@ -189,13 +189,6 @@ proof fn wins_in_keymap<Command: Plain>(keymap: Keymap<Command>, position: Size,
   spec size = keymap.bindings[position].trigger.pattern.size
   claim wins_front(keymap.triggers(), position, input)
     == keymap.wins(position, input.strokes.first(size), input.context)
-
-  prove every binding in keymap.bindings {
-    if binding.trigger.pattern.size == size {
-      input.begins_with(binding.trigger)
-        == binding.trigger.matches(input.strokes.first(size), input.context)
-    }
-  }
 }
 
 proof fn wins_whole_input<Command: Plain>(keymap: Keymap<Command>, position: Size, input: Input) {
@@ -287,10 +280,6 @@ proof fn complete_in_keymap<Command: Plain>(keymap: Keymap<Command>, listed: [Co
   }
 
   claim is_complete(listed, keymap)
-
-  prove every binding in 0..keymap.bindings.size {
-    keymap.can_run(binding) or lists_as_hidden(listed, binding)
-  }
 
   prove every conflict: Conflict {
     if conflict.kind != :hidden and conflict.is_real_in(keymap) { lists(listed, conflict) }

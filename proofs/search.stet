@@ -105,8 +105,6 @@ proof fn closed_pairs_are_held(either: u64, known: u64, down: u64, strokes: u64)
   require ((strokes ^ down) & (either | (either <<% 4)) & known) == 0, (down & ~known) == 0
 
   claim holds_pairs(either, strokes)
-
-  prove unmet == 0
 }
 
 proof fn answer_carries_over(zones: [Zone], guess: Guess, bit: Bits, values: Bits, answer: Answer) {
