@@ -10,6 +10,20 @@ import ./trigger { Condition, Context, Trigger, specificity_follows_rank }
 
 pub data Binding<Command: Plain> { trigger: Trigger, command: Command }
 
+// Chooses the bindings that have exactly these parts. A part that's none stands for any.
+pub data Selector<Command: Plain> {
+  command: Command?,
+  pattern: Pattern? = none,
+  condition: Condition? = none,
+}
+
+// Patterns that match the same strokes have the same masks, so `==` ignores how they were spelled.
+pub fn Selector.selects<Command: Plain + Equal>(self, binding: Binding<Command>) -> Bool {
+  if @command is some(command) and command != binding.command { return false }
+  if @pattern is some(pattern) and pattern != binding.trigger.pattern { return false }
+  @condition is none or @condition == binding.trigger.condition
+}
+
 // A Command is the application's own name for what a shortcut does, such as a variant or a number.
 pub type Keymap<Command: Plain> {
   // In the order that they were added. A binding is known by its position here.
@@ -31,6 +45,12 @@ pub fn Keymap.new() -> Keymap<Command> {
   claim result.bindings.is_empty()
 
   Keymap { bindings: [], rows: List.filled(row_count, List<Entry>()) }
+}
+
+internal fn Keymap.of(bindings: [Binding<Command>]) -> Keymap<Command> {
+  var keymap = Keymap<Command>()
+  for binding in bindings { keymap.add(binding.trigger, binding.command) }
+  keymap
 }
 
 // Adds a binding for a pattern in the form that Pattern.parse reads, such as "Ctrl+K Ctrl+C".
@@ -74,6 +94,15 @@ pub fn Keymap.add(edit self, trigger: Trigger, command: Command) {
   }
 
   prove every index in 0..row_count { is_row(@rows[index], index, before + [trigger]) }
+}
+
+// Removes the selected bindings, and returns how many went. The rest keep their order, and their
+// positions close up.
+pub fn Keymap.remove<Command: Plain + Equal>(edit self, selector: Selector<Command>) -> Size {
+  kept = @bindings.filter(binding => not selector.selects(binding))
+  removed = @bindings.size - kept.size
+  if removed > 0 { self = Keymap.of(kept) }
+  removed
 }
 
 // Returns the row for the first stroke of a word. It's the key, and then a bit for each modifier.

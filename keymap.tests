@@ -68,3 +68,57 @@ test "a binding is in the row of every stroke that it matches" (step: PlainStep,
     }
   }
 }
+
+fn keymap_to_remove_from() -> Keymap<Int> {
+  var keymap = Keymap<Int>()
+  keymap.bind("Ctrl+X", 7)
+  keymap.bind("Ctrl+X", 8, Condition { on: selection })
+  keymap.bind("Ctrl+X Ctrl?+C", 7, Condition { on: selection, off: read_only })
+  keymap.bind("Ctrl+X", 7)
+  keymap
+}
+
+test "a removal takes the bindings that have exactly the given parts, and counts them" {
+  (selector, left) = each<(Selector<Int>, List<Int>)>(
+    (Selector { command: none }, []),
+    (Selector { command: 7 }, [1]),
+    (Selector { command: 9 }, [0, 1, 2, 3]),
+    (Selector { command: none, pattern: Pattern.parse("control+x") }, [2]),
+    (Selector { command: 7, pattern: Pattern.parse("Ctrl+X") }, [1, 2]),
+    (Selector { command: 7, pattern: Pattern.parse("Ctrl+0x1b RCtrl?+LCtrl?+C") }, [0, 1, 3]),
+    (Selector { command: none, pattern: Pattern.parse("LCtrl+X") }, [0, 1, 2, 3]),
+    (Selector { command: none, pattern: Pattern.parse("Ctrl+*") }, [0, 1, 2, 3]),
+    (Selector { command: none, condition: Condition {} }, [1, 2]),
+    (Selector { command: none, condition: Condition { on: selection } }, [0, 2, 3]),
+    (Selector { command: 7, condition: Condition { on: selection } }, [0, 1, 2, 3]),
+  )
+
+  before = keymap_to_remove_from().bindings
+  var keymap = keymap_to_remove_from()
+  expect keymap.remove(selector) == before.size - left.size
+  expect keymap.bindings == left.map(position => before[position])
+}
+
+test "after a removal, the winner is the plain model's for the rest" (seed: Int) {
+  world = World(seed, 2, true)
+  var keymap = Keymap<Int>(), rest = List<PlainTrigger>()
+  for i, trigger in world.triggers {
+    keymap.add(trigger.trigger(), i % 3)
+    if i % 3 != 1 { rest.push(trigger) }
+  }
+
+  expect keymap.remove(Selector { command: 1 }) == world.triggers.size - rest.size
+  for strokes in world.all_inputs() {
+    for context in all_contexts() {
+      expect keymap.find(sequence_of(strokes), context) == winner(rest, strokes, context)
+    }
+  }
+}
+
+test "a command that is itself none isn't taken for any command" {
+  var keymap = Keymap<Int?>()
+  keymap.bind("A", none)
+  keymap.bind("B", 1)
+  expect keymap.remove(Selector { command: some(none) }) == 1
+  expect keymap.bindings.map(binding => binding.command) == [1]
+}

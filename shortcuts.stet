@@ -28,6 +28,7 @@ pub type Context = trigger.Context
 pub type Condition = trigger.Condition
 pub type Trigger = trigger.Trigger
 pub type Binding<Command: Plain> = keymap.Binding<Command>
+pub type Selector<Command: Plain> = keymap.Selector<Command>
 pub type Keymap<Command: Plain> = keymap.Keymap<Command>
 pub type Matcher = matcher.Matcher
 pub type Outcome<Command: Plain> = matcher.Outcome<Command>
