@@ -10,6 +10,7 @@ must only panic explicitly
 import ./audit
 import ./keymap
 import ./matcher
+import ./names
 import ./notation
 import ./pattern
 import ./stroke
@@ -34,6 +35,9 @@ pub type Matcher = matcher.Matcher
 pub type Outcome<Command: Plain> = matcher.Outcome<Command>
 pub type Conflict = audit.Conflict
 pub type ConflictKind = audit.ConflictKind
+pub type ContextFlag = names.ContextFlag
+pub type Names<Command: Plain + Equal> = names.Names<Command>
+pub type NameError = names.NameError
 
 pub const max_strokes: Int = stroke.max_strokes
 
