@@ -42,7 +42,7 @@ pub fn parse_pattern(text: Str) -> Pattern fails ParseError {
   parsed
 }
 
-fn parse_step(word: Str) -> Step fails ParseError {
+pub fn parse_step(word: Str) -> Step fails ParseError {
   (before, after) = word.cut_last('+')
   key_name = after else before
   var step = Step { key: none }

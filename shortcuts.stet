@@ -13,6 +13,7 @@ import ./matcher
 import ./names
 import ./notation
 import ./pattern
+import ./rules
 import ./stroke
 import ./trigger
 
@@ -38,6 +39,9 @@ pub type ConflictKind = audit.ConflictKind
 pub type ContextFlag = names.ContextFlag
 pub type Names<Command: Plain + Equal> = names.Names<Command>
 pub type NameError = names.NameError
+pub type LoadError = rules.LoadError
+pub type BadLine = rules.BadLine
+pub type LineProblem = rules.LineProblem
 
 pub const max_strokes: Int = stroke.max_strokes
 

@@ -1,0 +1,112 @@
+import ./sample { Command, binding_of, editor, sample_names, selection, terminal }
+
+fn action_of(line: Str) -> Action<Command> {
+  [rule] = parse_rules(line, sample_names()) else panic("\"{line}\" isn't one rule")
+  rule.action
+}
+
+test "bind takes a command, a pattern and any flags" {
+  expect action_of("bind save Ctrl+S") == :bind(binding_of(:save, "Ctrl+S"))
+  expect action_of("bind find * 0x87 alt?+\\ ; when !terminal selection !editor")
+    == :bind(binding_of(:find, "* 0x87 Alt?+\\ ;", selection, terminal | editor))
+}
+
+test "unbind may leave out its pattern and its flags, and take any command" {
+  any_key = Pattern.parse("*")
+  off = Condition { off: editor }
+  expect action_of("unbind cut") == :unbind(Selector { command: Command.cut })
+  expect action_of("unbind *") == :unbind(Selector { command: none })
+  expect action_of("unbind * *") == :unbind(Selector { command: none, pattern: any_key })
+  expect action_of("unbind * when !editor") == :unbind(Selector { command: none, condition: off })
+  expect action_of("unbind cut * when !editor")
+    == :unbind(Selector { command: Command.cut, pattern: any_key, condition: off })
+}
+
+test "comments, blank lines and a byte order mark are skipped, but their lines are counted" {
+  text = "\u{feff}# mine\r\n\n \t\r\n\tbind \t save  F2# bind cut F3\r\nbind cut F4 #\nbind find F5"
+  expect parse_rules(text, sample_names()) == [
+    Rule { line: 4, action: :bind(binding_of(:save, "F2")) },
+    Rule { line: 5, action: :bind(binding_of(:cut, "F4")) },
+    Rule { line: 6, action: :bind(binding_of(:find, "F5")) },
+  ]
+  expect parse_rules("", sample_names()).is_empty()
+}
+
+test "the rules' own words can be names" {
+  word = each("when", "bind", "unbind")
+  var names = Names<Command>()
+  names.add_command(word, :find)
+  names.add_flag(word, 8)
+  text = "bind {word} F3 when {word}\nunbind {word}\nunbind {word} when !{word}"
+  expect parse_rules(text, names).map(rule => rule.action) == [
+    :bind(binding_of(:find, "F3", 8)),
+    :unbind(Selector { command: Command.find }),
+    :unbind(Selector { command: Command.find, condition: Condition { off: 8 } }),
+  ]
+}
+
+test "a bad line is refused for its leftmost problem" {
+  (line, problem) = each<(Str, LineProblem)>(
+    ("Bind nothing Foo", :unknown_verb("Bind")),
+    ("save", :unknown_verb("save")),
+    ("bind", :no_command),
+    ("unbind # *", :no_command),
+    ("bind Save Foo when", :unknown_command("Save")),
+    ("bind editor", :unknown_command("editor")),
+    ("bind * F4", :unknown_command("*")),
+    ("unbind when editor", :unknown_command("when")),
+    ("bind find", :no_pattern),
+    ("bind find when nothing", :no_pattern),
+    ("bind find Ctrl+Foo when", :bad_stroke(:unknown_key("Foo"))),
+    ("unbind * Hyper+A when nothing", :bad_stroke(:unknown_modifier("Hyper"))),
+    ("bind find F3 When editor", :bad_stroke(:unknown_key("When"))),
+    ("bind find A\u{c}B", :bad_stroke(:unknown_key("A\u{c}B"))),
+    ("bind find A\rB", :bad_stroke(:unknown_key("A\rB"))),
+    ("bind find A B C D E Foo", :extra_stroke("E")),
+    ("bind find F3 when", :no_flag),
+    ("unbind find when # editor", :no_flag),
+    ("bind find F3 when ! editor", :no_flag),
+    ("bind find F3 when !Editor editor editor", :unknown_flag("Editor")),
+    ("bind find F3 when !!editor", :unknown_flag("!editor")),
+    ("bind find F3 when editor when terminal", :unknown_flag("when")),
+    ("bind find F3 when save", :unknown_flag("save")),
+    ("bind find F3 when editor editor nothing", :repeated_flag("editor")),
+    ("unbind * when !editor terminal editor", :repeated_flag("editor")),
+  )
+
+  expect parse_rules(line, sample_names()) fails LoadError { lines: [BadLine { line: 1, problem }] }
+}
+
+test "every bad line is printed with its number and its word" {
+  text = """
+    rebind
+    bind
+    bind Save F2
+    bind save F2
+    bind save
+    bind save Ctrl+Foo
+    bind save A B C D E
+    bind save F2 when
+    bind save F2 when \u{1b}[2J
+    bind save F2 when editor !editor
+    """
+
+  printed = {
+    _ = parse_rules(text, sample_names())
+    ""
+  } catch refusal {
+    "{refusal}"
+  }
+
+  expect printed == """
+    line 1: a rule begins with bind or unbind, and not "rebind"
+    line 2: a command is missing
+    line 3: there's no command named "Save"
+    line 5: a shortcut is missing
+    line 6: there's no key named "Foo"
+    line 7: a shortcut can have at most 4 strokes, so "E" is one too many
+    line 8: a flag's name is missing
+    line 9: there's no flag named "\\u\{1b}[2J"
+    line 10: the flag "editor" is given twice
+    """
+}
