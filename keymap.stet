@@ -3,8 +3,11 @@
 part proofs/keymap
 
 import ./audit { Conflict }
+import ./loading { Warning, apply_rules }
+import ./names { Names }
 import ./notation { ParseError }
 import ./pattern { Pattern }
+import ./rules { LoadError, parse_rules }
 import ./stroke { Sequence, StrokeCount, lanes }
 import ./trigger { Condition, Context, Trigger, specificity_follows_rank }
 
@@ -103,6 +106,16 @@ pub fn Keymap.remove<Command: Plain + Equal>(edit self, selector: Selector<Comma
   removed = @bindings.size - kept.size
   if removed > 0 { self = Keymap.of(kept) }
   removed
+}
+
+// Applies a user's text of `bind` and `unbind` rules, in order, and returns the warnings. If any
+// line is bad, nothing changes.
+pub fn Keymap.load<Command: Plain + Equal>(
+  edit self,
+  text: Str,
+  names: Names<Command>,
+) -> List<Warning> fails LoadError {
+  apply_rules(edit self, parse_rules(text, names))
 }
 
 // Returns the row for the first stroke of a word. It's the key, and then a bit for each modifier.

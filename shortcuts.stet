@@ -9,6 +9,7 @@ must only panic explicitly
 
 import ./audit
 import ./keymap
+import ./loading
 import ./matcher
 import ./names
 import ./notation
@@ -42,6 +43,8 @@ pub type NameError = names.NameError
 pub type LoadError = rules.LoadError
 pub type BadLine = rules.BadLine
 pub type LineProblem = rules.LineProblem
+pub type Warning = loading.Warning
+pub type WarningKind = loading.WarningKind
 
 pub const max_strokes: Int = stroke.max_strokes
 

@@ -1,0 +1,45 @@
+// Applies a text's rules to a keymap, and finds what the user should be warned of.
+
+import ./keymap { Binding, Keymap }
+import ./rules { Rule }
+
+pub type WarningKind =
+  // The line is an `unbind` that selected no binding.
+  | removed_nothing
+
+pub data Warning { line: Size, kind: WarningKind }
+
+// The bindings that the rules so far have left. Those from before the load stay in front of the
+// text's own, since a binding is only ever added at the end.
+type Draft<Command: Plain> { kept: List<Binding<Command>>, added: List<Addition<Command>> }
+
+data Addition<Command: Plain> { line: Size, binding: Binding<Command> }
+
+pub fn apply_rules<Command: Plain + Equal>(
+  edit keymap: Keymap<Command>,
+  rules: [Rule<Command>],
+) -> List<Warning> {
+  var draft = Draft { kept: keymap.bindings, added: [] }, warnings = List<Warning>()
+  for rule in rules {
+    if not draft.apply(rule) {
+      warnings.push(Warning { line: rule.line, kind: :removed_nothing })
+    }
+  }
+
+  keymap = Keymap.of(draft.kept + draft.added.map(addition => addition.binding))
+  warnings
+}
+
+// Returns whether the rule changed anything.
+fn Draft.apply<Command: Plain + Equal>(edit self, rule: Rule<Command>) -> Bool {
+  before = (@kept.size, @added.size)
+  match rule.action {
+    :bind(binding) => @added.push(Addition { line: rule.line, binding })
+    :unbind(selector) => {
+      @kept.retain(binding => not selector.selects(binding))
+      @added.retain(addition => not selector.selects(addition.binding))
+    }
+  }
+
+  (@kept.size, @added.size) != before
+}

@@ -1,0 +1,94 @@
+import ./matcher { Matcher, Outcome }
+import ./model { typed }
+import ./rules { BadLine, LoadError }
+import ./sample { Command, binding_of, defaults, editor, sample_names, selection, terminal }
+import ./trigger { Context }
+
+fn press(keymap: Keymap<Command>, stroke: Str, context: Context) -> Outcome<Command> {
+  var matcher = Matcher()
+  matcher.push(typed(stroke).at(0))
+  matcher.next(keymap, context)
+}
+
+fn removed_nothing(line: Size) -> Warning { Warning { line, kind: :removed_nothing } }
+
+test "a user moves a shortcut, in any spelling" {
+  var keymap = defaults()
+  text = "unbind cut control+x\r\nbind cut alt+x when !terminal selection # mine\r\n"
+  expect keymap.load(text, sample_names()).is_empty()
+  expect press(keymap, "LCtrl+X", selection) == :miss(typed("LCtrl+X").at(0))
+
+  stroke = each("LShift+Delete", "LAlt+X")
+  expect press(keymap, stroke, selection) == :command(:cut, typed(stroke))
+}
+
+test "unbinding a pattern leaves the longer ones that begin with it, and positions close up" {
+  var keymap = defaults()
+  expect keymap.load("unbind * Ctrl+K\nbind find Ctrl+K", sample_names()).is_empty()
+  expect keymap.bindings.map(binding => binding.command) == [:save, :cut, :cut, :comment, :find]
+  expect press(keymap, "LCtrl+K", terminal) == :command(:find, typed("LCtrl+K"))
+  expect press(keymap, "LCtrl+K", editor) == :wait
+}
+
+test "an unbind that only overlaps removes nothing, and one can undo an earlier line" {
+  var keymap = defaults()
+  text = "unbind save LCtrl+S\nunbind cut when selection editor\nbind find Ctrl+K\nunbind find"
+  expect keymap.load(text, sample_names()) == [removed_nothing(1), removed_nothing(2)]
+  expect keymap == defaults()
+}
+
+test "an unbind doesn't reach a later line" {
+  var keymap = defaults()
+  expect keymap.load("unbind find\nbind find F3", sample_names()) == [removed_nothing(1)]
+  expect keymap.bindings == defaults().bindings + [binding_of(:find, "F3")]
+}
+
+test "a text with bad lines changes nothing" {
+  var keymap = defaults()
+  text = """
+    unbind save
+    bind Save F2
+
+    bind find F3 when editor !editor
+    bind find when editor
+    bind find Ctrl+Foo
+    bind * F4
+    """
+
+  expect keymap.load(text, sample_names()) fails LoadError {
+    lines: [
+      BadLine { line: 2, problem: :unknown_command("Save") },
+      BadLine { line: 4, problem: :repeated_flag("editor") },
+      BadLine { line: 5, problem: :no_pattern },
+      BadLine { line: 6, problem: :bad_stroke(:unknown_key("Foo")) },
+      BadLine { line: 7, problem: :unknown_command("*") },
+    ],
+  }
+
+  expect keymap == defaults()
+  expect press(keymap, "LCtrl+S", 0) == :command(:save, typed("LCtrl+S"))
+}
+
+test "a held stroke stays held, and is judged by the changed keymap" {
+  var keymap = defaults(), matcher = Matcher()
+  stroke = typed("LCtrl+K").at(0)
+  matcher.push(stroke)
+  expect matcher.next(keymap, editor) == :wait
+  expect keymap.load("unbind comment", sample_names()).is_empty()
+  expect matcher.next(keymap, editor) == :miss(stroke)
+  expect matcher.next(keymap, editor) == :idle
+}
+
+const pieces: List<Text> = [
+  "bind ", "\nbind find ", "\nunbind * ", "\nunbind ", "cut ", "* ", "Ctrl+K ", "when ", "editor ",
+  "!", "+", "?", "0x", "#", "\t", "\r", "\n", "é",
+]
+
+test "any text applies or changes nothing" (choices: List<u8>, noise: Text) {
+  var keymap = defaults()
+  text = choices.map(choice => pieces[Int(choice) % pieces.size]).join("") + each("", noise)
+  names = sample_names()
+  _ = keymap.load(text, names) catch refusal {
+    expect not refusal.lines.is_empty() and keymap == defaults()
+  }
+}
