@@ -1,6 +1,6 @@
 // Lists the bindings that get in each other's way, each with an input that shows it.
 
-part proofs/audit
+part losses, proofs/audit
 
 import ./keymap { Keymap, is_at_least }
 import ./search { Input, find_input, is_longest, may_overlap }

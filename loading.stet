@@ -1,11 +1,15 @@
 // Applies a text's rules to a keymap, and finds what the user should be warned of.
 
+import ./audit { Loss, losses_in }
 import ./keymap { Binding, Keymap }
 import ./rules { Rule }
 
 pub type WarningKind =
   // The line is an `unbind` that selected no binding.
   | removed_nothing
+  // The line added a binding, but one from before the load takes some of its inputs for another
+  // command.
+  | loses(Loss)
 
 pub data Warning { line: Size, kind: WarningKind }
 
@@ -27,6 +31,13 @@ pub fn apply_rules<Command: Plain + Equal>(
   }
 
   keymap = Keymap.of(draft.kept + draft.added.map(addition => addition.binding))
+  for loss in losses_in(keymap, draft.kept.size) {
+    line = draft.added[loss.binding - draft.kept.size].line
+    warnings.push(Warning { line, kind: :loses(loss) })
+  }
+
+  // The sort is stable, so each line's losses stay in the order of their winners.
+  warnings.sort_by(warning => warning.line)
   warnings
 }
 

@@ -1,3 +1,4 @@
+import ./audit { Conflict }
 import ./matcher { Matcher, Outcome }
 import ./model { typed }
 import ./rules { BadLine, LoadError }
@@ -11,6 +12,10 @@ fn press(keymap: Keymap<Command>, stroke: Str, context: Context) -> Outcome<Comm
 }
 
 fn removed_nothing(line: Size) -> Warning { Warning { line, kind: :removed_nothing } }
+
+fn loses(line: Size, binding: Size, winner: Size, strokes: Str, context: Context) -> Warning {
+  Warning { line, kind: :loses(Loss { binding, winner, strokes: typed(strokes), context }) }
+}
 
 test "a user moves a shortcut, in any spelling" {
   var keymap = defaults()
@@ -77,6 +82,43 @@ test "a held stroke stays held, and is judged by the changed keymap" {
   expect keymap.load("unbind comment", sample_names()).is_empty()
   expect matcher.next(keymap, editor) == :miss(stroke)
   expect matcher.next(keymap, editor) == :idle
+}
+
+test "a new binding is warned of if it loses to an old one, unless that has its command" {
+  var keymap = defaults()
+  expect keymap.load("bind find Ctrl+K\nbind cut Ctrl+X", sample_names())
+    == [loses(1, 5, 3, "LCtrl+K", terminal)]
+}
+
+test "an old binding that no longer wins anywhere isn't warned of" {
+  var keymap = defaults()
+  expect keymap.load("bind find Ctrl?+K\nbind save Ctrl+K when terminal", sample_names()).is_empty()
+  expect keymap.audit().filter(found => found.kind == :hidden) == [
+    Conflict { kind: :hidden, binding: 3, winner: 6, strokes: typed("LCtrl+K"), context: terminal },
+  ]
+}
+
+test "warnings are ordered by line and then by winner, with the positions after the load" {
+  var keymap = defaults()
+  text = "bind find Ctrl+K\nunbind find F9\nbind comment Ctrl+*\nunbind save\nunbind save"
+  expect keymap.load(text, sample_names()) == [
+    loses(1, 4, 2, "LCtrl+K", terminal),
+    removed_nothing(2),
+    loses(3, 5, 0, "LCtrl+X", selection),
+    loses(3, 5, 2, "LCtrl+K", terminal),
+    removed_nothing(5),
+  ]
+}
+
+test "a wait isn't warned of, and nor is a loss to the text's own binding" {
+  var keymap = defaults()
+  text = each(
+    "bind find Ctrl+S Ctrl+F",
+    "bind find Ctrl+K when editor !terminal",
+    "unbind clear\nbind clear Ctrl+K when terminal\nbind find Ctrl+K",
+  )
+
+  expect keymap.load(text, sample_names()).is_empty()
 }
 
 const pieces: List<Text> = [

@@ -45,6 +45,7 @@ pub type BadLine = rules.BadLine
 pub type LineProblem = rules.LineProblem
 pub type Warning = loading.Warning
 pub type WarningKind = loading.WarningKind
+pub type Loss = audit.Loss
 
 pub const max_strokes: Int = stroke.max_strokes
 

@@ -1,0 +1,56 @@
+// Finds the older bindings that take inputs away from newer ones. The audit lists only some of
+// these, since losing to a special case isn't a conflict.
+
+part of audit
+
+// `binding` and `winner` are positions in the keymap's bindings. The binding matches these strokes
+// in this context, but they run the winner. If they also begin a longer binding, it runs at the
+// timeout.
+pub data Loss { binding: Size, winner: Size, strokes: Sequence, context: Context }
+
+// Lists each pair in which a binding before `first_new` wins an input of one from there on, and has
+// another command. They're in the order of their winners.
+pub fn losses_in<Command: Plain + Equal>(keymap: Keymap<Command>, first_new: Size) -> List<Loss> {
+  require first_new <= keymap.bindings.size
+
+  triggers = keymap.bindings.map(binding => binding.trigger)
+  var losses = List<Loss>()
+  for winner in 0..first_new {
+    losses.append(losses_to(keymap, triggers, winner, first_new))
+  }
+
+  losses
+}
+
+fn losses_to<Command: Plain + Equal>(
+  keymap: Keymap<Command>,
+  triggers: [Trigger],
+  winner: Size,
+  first_new: Size,
+) -> List<Loss> {
+  other = triggers[winner]
+  var losses = List<Loss>()
+
+  // Most old bindings overlap no new one, and then their rivals needn't be found.
+  if not triggers[first_new..].any(own => may_lose(own, other)) { return losses }
+
+  rivals = betters(triggers, winner)
+  for binding in first_new..triggers.size {
+    own = triggers[binding]
+    is_other_command = keymap.bindings[binding].command != keymap.bindings[winner].command
+    if is_other_command
+        and may_lose(own, other)
+        and find_input([own, other], rivals) is some(input) {
+      losses.push(Loss { binding, winner, strokes: input.strokes, context: input.context })
+    }
+  }
+
+  losses
+}
+
+// A quick test that's false only if the older trigger can't win any input of the newer one.
+fn may_lose(newer: Trigger, older: Trigger) -> Bool {
+  newer.pattern.size == older.pattern.size
+    and may_overlap(newer, older)
+    and older.specificity() > newer.specificity()
+}
