@@ -8,6 +8,7 @@ import ./names { Names }
 import ./notation { ParseError }
 import ./pattern { Pattern }
 import ./rules { LoadError, parse_rules }
+import ./saving { SaveError, saved_text }
 import ./stroke { Sequence, StrokeCount, lanes }
 import ./trigger { Condition, Context, Trigger, specificity_follows_rank }
 
@@ -116,6 +117,11 @@ pub fn Keymap.load<Command: Plain + Equal>(
   names: Names<Command>,
 ) -> List<Warning> fails LoadError {
   apply_rules(edit self, parse_rules(text, names))
+}
+
+// Returns a text that gives any keymap just these bindings, in order, when it's loaded.
+pub fn Keymap.save<Command: Plain + Equal>(self, names: Names<Command>) -> Text fails SaveError {
+  saved_text(@bindings, names)
 }
 
 // Returns the row for the first stroke of a word. It's the key, and then a bit for each modifier.

@@ -15,6 +15,7 @@ import ./names
 import ./notation
 import ./pattern
 import ./rules
+import ./saving
 import ./stroke
 import ./trigger
 
@@ -46,6 +47,7 @@ pub type LineProblem = rules.LineProblem
 pub type Warning = loading.Warning
 pub type WarningKind = loading.WarningKind
 pub type Loss = audit.Loss
+pub type SaveError = saving.SaveError
 
 pub const max_strokes: Int = stroke.max_strokes
 
