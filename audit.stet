@@ -3,9 +3,11 @@
 part losses, proofs/audit
 
 import ./keymap { Keymap, is_at_least }
+import ./names { Names }
 import ./search { Input, find_input, is_longest, may_overlap }
 import ./stroke { Sequence, max_strokes }
 import ./trigger { Context, Trigger, example, specificity_follows_rank }
+import ./wording { binding_text, context_text }
 
 pub type ConflictKind =
   // The binding can never run. Wherever it matches, another wins, though not always the same one.
@@ -29,14 +31,29 @@ pub data Conflict {
 
 Conflict is Shown {
   fn text(self) -> Text {
-    problem = match @kind {
-      :hidden => "is hidden by"
-      :tie => "loses a tie to"
-      :prefix => "has to wait for"
-    }
-
-    "binding {@binding} {problem} binding {@winner}: try {@strokes} in context 0x{@context.hex(1)}"
+    @sentence("binding {@binding}", "binding {@winner}", "in context 0x{@context.hex(1)}")
   }
+}
+
+// Words the conflict for an end user. Pass the keymap as it was audited, since a removal moves
+// positions.
+pub fn Conflict.describe<Command: Plain + Equal>(
+  self,
+  keymap: Keymap<Command>,
+  names: Names<Command>,
+) -> Text {
+  binding = binding_text(@binding, keymap, names)
+  @sentence(binding, binding_text(@winner, keymap, names), context_text(@context, names))
+}
+
+fn Conflict.sentence(self, binding: Str, winner: Str, context: Str) -> Text {
+  problem = match @kind {
+    :hidden => "is hidden by"
+    :tie => "loses a tie to"
+    :prefix => "has to wait for"
+  }
+
+  "{binding} {problem} {winner}: try {@strokes} {context}"
 }
 
 pub fn conflicts_in<Command: Plain>(keymap: Keymap<Command>) -> List<Conflict> {

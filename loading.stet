@@ -2,7 +2,10 @@
 
 import ./audit { Loss, losses_in }
 import ./keymap { Binding, Keymap }
+import ./names { Names }
 import ./rules { Rule }
+import ./trigger { Context }
+import ./wording { binding_text, context_text }
 
 pub type WarningKind =
   // The line is an `unbind` that selected no binding.
@@ -12,6 +15,33 @@ pub type WarningKind =
   | loses(Loss)
 
 pub data Warning { line: Size, kind: WarningKind }
+
+Warning is Shown {
+  fn text(self) -> Text {
+    @sentence(position => "binding {position}", context => "in context 0x{context.hex(1)}")
+  }
+}
+
+// Words the warning for an end user. Pass the keymap as the load left it, since a removal moves
+// positions.
+pub fn Warning.describe<Command: Plain + Equal>(
+  self,
+  keymap: Keymap<Command>,
+  names: Names<Command>,
+) -> Text {
+  @sentence(
+    position => binding_text(position, keymap, names),
+    context => context_text(context, names),
+  )
+}
+
+fn Warning.sentence(self, binding: fn(Size) -> Text, context: fn(Context) -> Text) -> Text {
+  match @kind {
+    :removed_nothing => "line {@line}: this unbind removed nothing"
+    :loses(loss) => "line {@line}: {binding(loss.binding)} loses to {binding(loss.winner)}: "
+      + "try {loss.strokes} {context(loss.context)}"
+  }
+}
 
 // The bindings that the rules so far have left. Those from before the load stay in front of the
 // text's own, since a binding is only ever added at the end.

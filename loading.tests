@@ -3,7 +3,6 @@ import ./matcher { Matcher, Outcome }
 import ./model { typed }
 import ./rules { BadLine, LoadError }
 import ./sample { Command, binding_of, defaults, editor, sample_names, selection, terminal }
-import ./trigger { Context }
 
 fn press(keymap: Keymap<Command>, stroke: Str, context: Context) -> Outcome<Command> {
   var matcher = Matcher()
