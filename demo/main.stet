@@ -1,10 +1,19 @@
-// A tiny editor that uses the package. It audits its keymap, and then is typed at.
-import shortcuts { Condition, Context, Keymap, Matcher, Stroke }
+// A tiny editor that uses the package. It audits its keymap and is typed at, and then its user
+// changes some shortcuts.
+import shortcuts { Condition, Context, Keymap, Matcher, Names, Stroke }
 
 type Command = save | select_all | copy_text | interrupt | clear_line | comment | set_mark
 
 const has_selection: Context = 1 << 0
 const in_terminal: Context = 1 << 1
+
+const user_text = """
+  unbind clear_line  # I keep hitting it.
+  bind save F2
+  bind comment Ctrl+/
+  bind clear_line Ctrl+C
+  unbind save LCtrl+S
+  """
 
 type Editor { keymap: Keymap<Command>, matcher: Matcher = Matcher(), context: Context = 0 }
 
@@ -18,6 +27,26 @@ fn default_keymap() -> Keymap<Command> {
   keymap.bind("Ctrl+K Ctrl?+C", :comment)
   keymap.bind("RAlt+M *", :set_mark)
   keymap
+}
+
+fn editor_names() -> Names<Command> {
+  var names = Names<Command>()
+  for command in Command.all { names.add_command(command.name, command) }
+  names.add_flag("selection", has_selection)
+  names.add_flag("terminal", in_terminal)
+  names
+}
+
+fn Editor.load_settings(edit self, text: Str, names: Names<Command>) {
+  Console.print("(the user's text is loaded)")
+  warnings = @keymap.load(text, names) catch refusal {
+    for bad in refusal.lines { Console.print("  error on {bad}") }
+    return
+  }
+
+  for warning in warnings {
+    Console.print("  warning on {warning.describe(@keymap, names)}")
+  }
 }
 
 fn Editor.on_key(edit self, stroke: Stroke) {
@@ -78,4 +107,13 @@ fn main() {
   editor.press("7")
   editor.press("M", shortcuts.right_alt)
   editor.on_timeout()
+
+  // The first text is refused as a whole, and the second has its mistakes mended.
+  names = editor_names()
+  editor.load_settings("unbind clear_line\nbind Save F2\nbind comment Ctrl+Slash", names)
+  editor.load_settings(user_text, names)
+  for conflict in editor.keymap.audit() { Console.print(conflict.describe(editor.keymap, names)) }
+
+  editor.press("F2")
+  Console.print(editor.keymap.save(names).trim_end())
 }

@@ -1,6 +1,6 @@
 import system { FakeLog, FakeStdout }
 
-test "the demo shows its conflicts, and each kind of outcome" {
+test "the demo shows its conflicts, each kind of outcome, and a user's text" {
   var stdout = FakeStdout.new()
   code = with Console = edit stdout, Log = FakeLog.new() { main() }
   expect code == 0
@@ -30,6 +30,26 @@ test "the demo shows its conflicts, and each kind of outcome" {
       waits
     (a second passes)
       hands back RAlt+M
+    (the user's text is loaded)
+      error on line 2: there's no command named "Save"
+      error on line 3: there's no key named "Slash"
+    (the user's text is loaded)
+      warning on line 4: "bind clear_line Ctrl+C" loses to "bind interrupt Ctrl+C when terminal": try LCtrl+C in context terminal
+      warning on line 4: "bind clear_line Ctrl+C" loses to "bind copy_text Ctrl+C when selection": try LCtrl+C in context selection
+      warning on line 5: this unbind removed nothing
+    "bind interrupt Ctrl+C when terminal" loses a tie to "bind copy_text Ctrl+C when selection": try LCtrl+C in context selection terminal
+    F2
+      runs save, for F2
+    unbind *
+    bind save Ctrl+S
+    bind select_all Ctrl+A
+    bind interrupt Ctrl+C when terminal
+    bind copy_text Ctrl+C when selection
+    bind comment Ctrl+K Ctrl?+C
+    bind set_mark RAlt+M *
+    bind save F2
+    bind comment Ctrl+/
+    bind clear_line Ctrl+C
 
     """
 }
