@@ -1,6 +1,6 @@
 // Lists the bindings that get in each other's way, each with an input that shows it.
 
-part losses, proofs/audit
+part losses, proofs/audit, proofs/losses
 
 import ./keymap { Keymap, is_at_least }
 import ./names { Names }

@@ -12,10 +12,19 @@ pub data Loss { binding: Size, winner: Size, strokes: Sequence, context: Context
 // another command. They're in the order of their winners.
 pub fn losses_in<Command: Plain + Equal>(keymap: Keymap<Command>, first_new: Size) -> List<Loss> {
   require first_new <= keymap.bindings.size
+  claim every loss in result { loss.is_real_in(keymap, first_new) }
+  claim every loss: Loss {
+    if loss.is_real_in(keymap, first_new) { lists_pair(result, loss) }
+  }
 
   triggers = keymap.bindings.map(binding => binding.trigger)
   var losses = List<Loss>()
   for winner in 0..first_new {
+    invariant every loss in losses { loss.is_real_in(keymap, first_new) }
+    invariant every loss: Loss {
+      if loss.winner < winner and loss.is_real_in(keymap, first_new) { lists_pair(losses, loss) }
+    }
+
     losses.append(losses_to(keymap, triggers, winner, first_new))
   }
 
@@ -28,6 +37,14 @@ fn losses_to<Command: Plain + Equal>(
   winner: Size,
   first_new: Size,
 ) -> List<Loss> {
+  proved require triggers == keymap.triggers(), winner < first_new <= triggers.size
+  claim every loss in result { loss.is_real_in(keymap, first_new) }
+  claim every loss: Loss {
+    if loss.winner == winner and loss.is_real_in(keymap, first_new) { lists_pair(result, loss) }
+  } by {
+    real_loss_may_lose(keymap, first_new, loss)
+  }
+
   other = triggers[winner]
   var losses = List<Loss>()
 
@@ -36,6 +53,14 @@ fn losses_to<Command: Plain + Equal>(
 
   rivals = betters(triggers, winner)
   for binding in first_new..triggers.size {
+    invariant every loss in losses { loss.is_real_in(keymap, first_new) }
+    invariant every loss: Loss {
+      if loss.winner == winner and loss.binding < binding and loss.is_real_in(keymap, first_new) {
+        lists_pair(losses, loss)
+      }
+    }
+
+    proof loss_is_separation(keymap, first_new, binding, winner, rivals)
     own = triggers[binding]
     is_other_command = keymap.bindings[binding].command != keymap.bindings[winner].command
     if is_other_command
@@ -53,4 +78,26 @@ fn may_lose(newer: Trigger, older: Trigger) -> Bool {
   newer.pattern.size == older.pattern.size
     and may_overlap(newer, older)
     and older.specificity() > newer.specificity()
+}
+
+// The binding is new and matches these strokes in this context, but the winner wins them, and is
+// old and has another command.
+pub spec fn Loss.is_real_in<Command: Plain + Equal>(
+  self,
+  keymap: Keymap<Command>,
+  first_new: Int,
+) -> Bool {
+  opaque
+
+  claim if result { @winner < first_new <= @binding < keymap.bindings.size }
+
+  @winner < first_new <= @binding < keymap.bindings.size
+    and keymap.bindings[@binding].command != keymap.bindings[@winner].command
+    and keymap.bindings[@binding].trigger.matches(@strokes, @context)
+    and keymap.wins(@winner, @strokes, @context)
+}
+
+// The same two bindings are listed, though perhaps with another input.
+pub spec fn lists_pair(listed: [Loss], loss: Loss) -> Bool {
+  any each in listed { each.binding == loss.binding and each.winner == loss.winner }
 }

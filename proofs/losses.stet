@@ -1,0 +1,47 @@
+// Why a loss is just what one search looks for.
+
+part of audit
+
+spec fn Loss.input(self) -> Input { Input { strokes: @strokes, context: @context } }
+
+proof fn real_loss_may_lose<Command: Plain + Equal>(
+  keymap: Keymap<Command>,
+  first_new: Size,
+  loss: Loss,
+) {
+  require loss.is_real_in(keymap, first_new)
+
+  spec own = keymap.bindings[loss.binding]
+  spec other = keymap.bindings[loss.winner]
+  claim own.command != other.command and may_lose(own.trigger, other.trigger)
+
+  whole_input_matches(own.trigger, loss.input())
+  whole_input_matches(other.trigger, loss.input())
+}
+
+proof fn loss_is_separation<Command: Plain + Equal>(
+  keymap: Keymap<Command>,
+  first_new: Size,
+  binding: Size,
+  winner: Size,
+  rivals: [Trigger],
+) {
+  require winner < first_new <= binding < keymap.bindings.size
+  require are_betters(rivals, keymap.triggers(), winner)
+
+  spec own = keymap.bindings[binding]
+  spec other = keymap.bindings[winner]
+  claim every loss: Loss {
+    if loss.binding == binding and loss.winner == winner {
+      loss.is_real_in(keymap, first_new)
+        == (own.command != other.command
+          and may_lose(own.trigger, other.trigger)
+          and loss.strokes.size() == other.trigger.pattern.size
+          and loss.input().separates([own.trigger, other.trigger], rivals))
+    }
+  } by {
+    whole_input_matches(own.trigger, loss.input())
+    wins_whole_input(keymap, winner, loss.input())
+    if loss.is_real_in(keymap, first_new) { real_loss_may_lose(keymap, first_new, loss) }
+  }
+}
