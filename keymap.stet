@@ -52,8 +52,15 @@ pub fn Keymap.new() -> Keymap<Command> {
 }
 
 internal fn Keymap.of(bindings: [Binding<Command>]) -> Keymap<Command> {
+  claim identical(result.bindings, bindings)
+
   var keymap = Keymap<Command>()
-  for binding in bindings { keymap.add(binding.trigger, binding.command) }
+  for done, binding in bindings {
+    invariant identical(keymap.bindings, bindings[..done])
+
+    keymap.add(binding.trigger, binding.command)
+  }
+
   keymap
 }
 
@@ -103,6 +110,10 @@ pub fn Keymap.add(edit self, trigger: Trigger, command: Command) {
 // Removes the selected bindings, and returns how many went. The rest keep their order, and their
 // positions close up.
 pub fn Keymap.remove<Command: Plain + Equal>(edit self, selector: Selector<Command>) -> Size {
+  claim never panics
+  claim identical(@bindings, (old @bindings).filter(binding => not selector.selects(binding)))
+  claim result == (old @bindings).size - @bindings.size
+
   kept = @bindings.filter(binding => not selector.selects(binding))
   removed = @bindings.size - kept.size
   if removed > 0 { self = Keymap.of(kept) }
@@ -116,6 +127,16 @@ pub fn Keymap.load<Command: Plain + Equal>(
   text: Str,
   names: Names<Command>,
 ) -> List<Warning> fails LoadError {
+  claim terminates
+
+  // The search for warnings is the audit's, which recurses at most 128 times.
+  claim never panics except ["deep recursion"]
+  claim if fails { identical(self, old self) }
+  claim if parse_rules(text, names) fails refusal { fails refusal }
+  claim if parse_rules(text, names) returns rules {
+    succeeds and identical(@bindings, loading.after_rules(old @bindings, rules))
+  }
+
   apply_rules(edit self, parse_rules(text, names))
 }
 

@@ -1,7 +1,9 @@
 // Applies a text's rules to a keymap, and finds what the user should be warned of.
 
+part proofs/loading
+
 import ./audit { Loss, losses_in }
-import ./keymap { Binding, Keymap }
+import ./keymap { Binding, Keymap, Selector }
 import ./names { Names }
 import ./rules { Rule }
 import ./trigger { Context }
@@ -53,13 +55,20 @@ pub fn apply_rules<Command: Plain + Equal>(
   edit keymap: Keymap<Command>,
   rules: [Rule<Command>],
 ) -> List<Warning> {
+  claim identical(keymap.bindings, after_rules((old keymap).bindings, rules))
+
+  spec before = keymap.bindings
   var draft = Draft { kept: keymap.bindings, added: [] }, warnings = List<Warning>()
-  for rule in rules {
+  for done, rule in rules {
+    invariant identical(draft.kept, survivors(before, rules[..done]))
+    invariant identical(draft.added, additions(rules[..done]))
+
     if not draft.apply(rule) {
       warnings.push(Warning { line: rule.line, kind: :removed_nothing })
     }
   }
 
+  proof old_ones_come_first(before, rules)
   keymap = Keymap.of(draft.kept + draft.added.map(addition => addition.binding))
   for loss in losses_in(keymap, draft.kept.size) {
     line = draft.added[loss.binding - draft.kept.size].line
@@ -83,4 +92,38 @@ fn Draft.apply<Command: Plain + Equal>(edit self, rule: Rule<Command>) -> Bool {
   }
 
   (@kept.size, @added.size) != before
+}
+
+// What the rules mean: each is applied to the bindings that those before it have left.
+pub spec fn after_rules<Command: Plain + Equal>(
+  bindings: [Binding<Command>],
+  rules: [Rule<Command>],
+) -> [Binding<Command>] {
+  last = rules.last() else return bindings
+  before = after_rules(bindings, rules[..rules.size - 1])
+  match last.action {
+    :bind(binding) => before + [binding]
+    :unbind(selector) => before.filter(binding => not selector.selects(binding))
+  }
+}
+
+// The bindings from before the load that no rule removes.
+spec fn survivors<Command: Plain + Equal>(
+  bindings: [Binding<Command>],
+  rules: [Rule<Command>],
+) -> [Binding<Command>] {
+  last = rules.last() else return bindings
+  before = survivors(bindings, rules[..rules.size - 1])
+  :unbind(selector) = last.action else return before
+  before.filter(binding => not selector.selects(binding))
+}
+
+// The bindings that the rules add and leave in place, with their lines.
+spec fn additions<Command: Plain + Equal>(rules: [Rule<Command>]) -> [Addition<Command>] {
+  last = rules.last() else return []
+  before = additions(rules[..rules.size - 1])
+  match last.action {
+    :bind(binding) => before + [Addition { line: last.line, binding }]
+    :unbind(selector) => before.filter(addition => not selector.selects(addition.binding))
+  }
 }

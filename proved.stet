@@ -5,7 +5,7 @@ must only panic explicitly
 // If this file doesn't import shortcuts.stet, `stet prove` lists the steps of Keymap.add as not
 // proved, though it does prove them.
 import ./shortcuts {
-  Conflict, Context, Keymap, Matcher, Outcome, Sequence, Stroke, Trigger, max_strokes,
+  Conflict, Context, Keymap, Matcher, Outcome, Pattern, Sequence, Stroke, Trigger, max_strokes,
 }
 import ./trigger { special_case_ranks_higher }
 
@@ -142,6 +142,18 @@ pub fn winner_after_adding(
 
   keymap.add(trigger, 0)
   keymap.find(strokes, context)
+}
+
+// `unbind` compares patterns with `==`. That misses no other spelling, since two patterns that
+// match the same strokes are equal.
+pub proof fn same_meaning_is_same_pattern(a: Pattern, b: Pattern) {
+  require every strokes: Sequence { a.matches(strokes) == b.matches(strokes) }
+  claim a == b
+
+  if a != b {
+    special_case_ranks_higher(Trigger { pattern: a }, Trigger { pattern: b })
+    special_case_ranks_higher(Trigger { pattern: b }, Trigger { pattern: a })
+  }
 }
 
 // A binding never takes an input from a special case of itself, whichever was added first.

@@ -1,0 +1,37 @@
+// Why a draft's two lists are the bindings that the rules leave.
+
+part of loading
+
+proof fn old_ones_come_first<Command: Plain + Equal>(
+  bindings: [Binding<Command>],
+  rules: [Rule<Command>],
+) {
+  claim identical(
+    after_rules(bindings, rules),
+    survivors(bindings, rules) + additions(rules).map(addition => addition.binding),
+  )
+
+  if rules.last() is some(last) {
+    front = rules[..rules.size - 1]
+    old_ones_come_first(bindings, front)
+    if last.action is :unbind(selector) {
+      added = additions(front).map(addition => addition.binding)
+      filter_join(survivors(bindings, front), added, binding => not selector.selects(binding))
+      lines_dont_matter(additions(front), selector)
+    }
+  }
+}
+
+proof fn lines_dont_matter<Command: Plain + Equal>(
+  added: [Addition<Command>],
+  selector: Selector<Command>,
+) {
+  claim identical(
+    added.map(addition => addition.binding).filter(binding => not selector.selects(binding)),
+    added
+      .filter(addition => not selector.selects(addition.binding))
+      .map(addition => addition.binding),
+  )
+
+  if added.size > 0 { lines_dont_matter(added[..added.size - 1], selector) }
+}
