@@ -134,7 +134,9 @@ pub fn Keymap.load<Command: Plain + Equal>(
   claim if fails { identical(self, old self) }
   claim if parse_rules(text, names) fails refusal { fails refusal }
   claim if parse_rules(text, names) returns rules {
-    succeeds and identical(@bindings, loading.after_rules(old @bindings, rules))
+    succeeds
+      and identical(@bindings, loading.after_rules(old @bindings, rules))
+      and loading.are_the_warnings(result, old @bindings, rules, self)
   }
 
   apply_rules(edit self, parse_rules(text, names))

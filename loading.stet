@@ -56,13 +56,26 @@ pub fn apply_rules<Command: Plain + Equal>(
   rules: [Rule<Command>],
 ) -> List<Warning> {
   claim identical(keymap.bindings, after_rules((old keymap).bindings, rules))
+  claim are_the_warnings(result, (old keymap).bindings, rules, keymap)
 
   spec before = keymap.bindings
   var draft = Draft { kept: keymap.bindings, added: [] }, warnings = List<Warning>()
   for done, rule in rules {
     invariant identical(draft.kept, survivors(before, rules[..done]))
     invariant identical(draft.added, additions(rules[..done]))
+    invariant every warning in warnings {
+      warning.kind is :removed_nothing and any i in 0..done {
+        rules[i].line == warning.line and removes_nothing(before, rules, i)
+      }
+    }
 
+    invariant every i in 0..done {
+      if removes_nothing(before, rules, i) {
+        warnings.has(Warning { line: rules[i].line, kind: :removed_nothing })
+      }
+    }
+
+    proof old_ones_come_first(before, rules[..done])
     if not draft.apply(rule) {
       warnings.push(Warning { line: rule.line, kind: :removed_nothing })
     }
@@ -70,10 +83,11 @@ pub fn apply_rules<Command: Plain + Equal>(
 
   proof old_ones_come_first(before, rules)
   keymap = Keymap.of(draft.kept + draft.added.map(addition => addition.binding))
-  for loss in losses_in(keymap, draft.kept.size) {
-    line = draft.added[loss.binding - draft.kept.size].line
-    warnings.push(Warning { line, kind: :loses(loss) })
-  }
+  losses = losses_in(keymap, draft.kept.size)
+  warnings.append(losses.map(loss => Warning {
+    line: draft.added[loss.binding - draft.kept.size].line,
+    kind: :loses(loss),
+  }))
 
   // The sort is stable, so each line's losses stay in the order of their winners.
   warnings.sort_by(warning => warning.line)
@@ -105,6 +119,59 @@ pub spec fn after_rules<Command: Plain + Equal>(
     :bind(binding) => before + [binding]
     :unbind(selector) => before.filter(binding => not selector.selects(binding))
   }
+}
+
+// Each listed warning is true, and each true one is listed, though perhaps with another input.
+pub spec fn are_the_warnings<Command: Plain + Equal>(
+  listed: [Warning],
+  before: [Binding<Command>],
+  rules: [Rule<Command>],
+  after: Keymap<Command>,
+) -> Bool {
+  (every warning in listed { warning.is_true(before, rules, after) }) and every warning: Warning {
+    if warning.is_true(before, rules, after) {
+      any each in listed { each.is_like(warning) }
+    }
+  }
+}
+
+spec fn Warning.is_true<Command: Plain + Equal>(
+  self,
+  before: [Binding<Command>],
+  rules: [Rule<Command>],
+  after: Keymap<Command>,
+) -> Bool {
+  match @kind {
+    :removed_nothing => any i, rule in rules {
+      rule.line == @line and removes_nothing(before, rules, i)
+    }
+    :loses(loss) => {
+      first_new = survivors(before, rules).size
+      loss.is_real_in(after, first_new)
+        and additions(rules).get(loss.binding - first_new) is some(addition)
+        and addition.line == @line
+    }
+  }
+}
+
+spec fn Warning.is_like(self, other: Warning) -> Bool {
+  @line == other.line and match (@kind, other.kind) {
+    (:removed_nothing, :removed_nothing) => true
+    (:loses(a), :loses(b)) => a.binding == b.binding and a.winner == b.winner
+    else => false
+  }
+}
+
+// The rule at this index is an `unbind` that selects none of the bindings that are there by then.
+spec fn removes_nothing<Command: Plain + Equal>(
+  bindings: [Binding<Command>],
+  rules: [Rule<Command>],
+  index: Int,
+) -> Bool {
+  opaque
+  rules.get(index) is some(rule)
+    and rule.action is :unbind(selector)
+    and every binding in after_rules(bindings, rules[..index]) { not selector.selects(binding) }
 }
 
 // The bindings from before the load that no rule removes.
