@@ -5,8 +5,11 @@ must only panic explicitly
 // If this file doesn't import shortcuts.stet, `stet prove` lists the steps of Keymap.add as not
 // proved, though it does prove them.
 import ./shortcuts {
-  Conflict, Context, Keymap, Matcher, Outcome, Pattern, Sequence, Stroke, Trigger, max_strokes,
+  Binding, Conflict, Context, Keymap, Loss, Matcher, Names, Selector, Outcome, Pattern, Sequence,
+  Stroke, Trigger, max_strokes,
 }
+import ./loading { after_rules }
+import ./rules { Rule }
 import ./trigger { special_case_ranks_higher }
 
 // A stroke, or none for a timeout. The keymap and the context may be different at each one.
@@ -62,7 +65,7 @@ spec fn pressed(events: [Event]) -> [Stroke] {
 // Types a conflict's strokes one by one, and returns the first outcome that isn't a wait. That's
 // the winner's command, for all of the strokes. It takes a timeout if they begin a longer binding.
 pub fn outcome_of_typing(conflict: Conflict, keymap: Keymap<Int>) -> Outcome<Int> {
-  require conflict.happens_in(keymap)
+  proved require conflict.happens_in(keymap)
   claim never panics
   claim result == :command(keymap.bindings[conflict.winner].command, conflict.strokes)
 
@@ -172,4 +175,43 @@ pub proof fn special_case_is_never_beaten(
   claim keymap.find(strokes, context) != general
 
   special_case_ranks_higher(keymap.bindings[special].trigger, keymap.bindings[general].trigger)
+}
+
+// Loads a text, and returns who wins an input there and in a new keymap with the same bindings.
+pub fn winners_after_loading(
+  edit keymap: Keymap<Int>,
+  text: Str,
+  names: Names<Int>,
+  strokes: Sequence,
+  context: Context,
+) -> (Size?, Size?) {
+  claim if succeeds {
+    result.0 == keymap.find(strokes, context) and result.1 == result.0
+  }
+
+  _ = keymap.load(text, names)
+  (keymap.find(strokes, context), Keymap.of(keymap.bindings).find(strokes, context))
+}
+
+// Typing the strokes of a warning's loss runs its winner, and so not the new binding's command.
+pub fn outcome_of_loss(loss: Loss, keymap: Keymap<Int>, first_new: Size) -> Outcome<Int> {
+  proved require loss.is_real_in(keymap, first_new)
+  claim result == :command(keymap.bindings[loss.winner].command, loss.strokes)
+  claim result != :command(keymap.bindings[loss.binding].command, loss.strokes)
+
+  Loss { binding, winner, strokes, context } = loss
+  outcome_of_typing(Conflict { kind: :hidden, binding, winner, strokes, context }, keymap)
+}
+
+// The rules of a saved text, which are `unbind *` and then a `bind` for each binding, turn any
+// bindings into just the saved ones. That the text is written and read as those rules is only
+// tested.
+pub proof fn saved_rules_restore(saved: [Binding<Int>], rules: [Rule<Int>], other: [Binding<Int>]) {
+  require rules.size == saved.size + 1, rules[0].action == :unbind(Selector { command: none })
+  require every i, binding in saved { rules[i + 1].action == :bind(binding) }
+  claim after_rules(other, rules) == saved
+
+  if saved.size > 0 {
+    saved_rules_restore(saved[..saved.size - 1], rules[..saved.size], other)
+  }
 }
