@@ -14,11 +14,7 @@ proof fn old_ones_come_first<Command: Plain + Equal>(
   if rules.last() is some(last) {
     front = rules[..rules.size - 1]
     old_ones_come_first(bindings, front)
-    if last.action is :unbind(selector) {
-      added = additions(front).map(addition => addition.binding)
-      filter_join(survivors(bindings, front), added, binding => not selector.selects(binding))
-      lines_dont_matter(additions(front), selector)
-    }
+    if last.action is :unbind(selector) { lines_dont_matter(additions(front), selector) }
   }
 }
 

@@ -15,7 +15,6 @@ proof fn real_loss_may_lose<Command: Plain + Equal>(
   spec other = keymap.bindings[loss.winner]
   claim own.command != other.command and may_lose(own.trigger, other.trigger)
 
-  whole_input_matches(own.trigger, loss.input())
   whole_input_matches(other.trigger, loss.input())
 }
 
