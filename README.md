@@ -1,5 +1,5 @@
 # shortcuts
-A Stet package that finds which command a keystroke means, among hundreds of keyboard shortcuts. A stroke is sixteen bits, up to four of them make a word, and a binding is a value and a mask over that word and over 64 context flags. Matching never allocates, and an audit lists the bindings that are hidden or ambiguous.
+A Stet package that finds which command a keystroke means, among hundreds of keyboard shortcuts. A stroke is sixteen bits, up to four of them make a word, and a binding is a value and a mask over that word and over 64 context flags. Matching never allocates, an audit lists the bindings that are hidden or ambiguous, and users can change their shortcuts in a text.
 
 Add it with `stet add PATH/TO/THIS/FOLDER my/shortcuts`, and then:
 
@@ -30,7 +30,7 @@ fn main() {
   }
 }
 ```
-It prints `run comment`, `hand back LCtrl+K` and `run cut`. demo/main.stet is a fuller example, with a timeout and a context that changes. Build it with `stet build demo/main.stet -o tmp/demo`.
+It prints `run comment`, `hand back LCtrl+K` and `run cut`. demo/main.stet is a fuller example, with a timeout, a context that changes and a user's text. Build it with `stet build demo/main.stet -o tmp/demo`.
 
 ## Strokes
 The low byte is the key's USB HID usage code, which is also its SDL scancode, and the high byte is the HID report's left and right modifiers. Make one with `Stroke(key, modifiers)`, `Stroke.named` or `Stroke.from_bits`. A modifier that's pressed by itself isn't a stroke, and `from_bits` returns none for it. SDL's media keys have scancodes above 255, which `from_bits` would read as a key with modifiers, so convert a scancode with `Key.of`, which returns none for any that isn't a key here.
@@ -48,6 +48,8 @@ Keys are named as on a US keyboard (see keys.stet), or by a code such as `0x87`.
 
 The most specific match wins. That's the one with more strokes, then more named keys, then more context flags, and then stricter modifiers. A tie goes to the binding that was added last.
 
+`keymap.remove(Selector { command: :cut })` removes bindings, and returns how many went. A `Selector` can also give a `pattern` and a `condition`, which have to be exactly the binding's, and its `command` may be none, for any. The rest keep their order, and their positions close up.
+
 ## Matching
 Push each stroke, and call `next` until it says `:wait` or `:idle`. Pass the context as it is at each call, since a command may have changed it.
 
@@ -62,8 +64,39 @@ Each conflict has a binding, the one that wins over it, and strokes and a contex
 | `:tie` | Loses somewhere to an equally specific one, only because that was added later |
 | `:prefix` | Has to wait, because a longer one begins with its strokes |
 
+## Users' shortcuts
+Name your commands and flags, and then load a user's text over your defaults. For this and for `remove`, your commands have to be comparable with `==`.
+
+```stet
+var names = Names<Command>()
+for command in Command.all { names.add_command(command.name, command) }
+names.add_flag("selection", has_selection)
+
+warnings = keymap.load(text, names) catch refusal {
+  for bad in refusal.lines { Console.print("{bad}") }
+  return
+}
+
+for warning in warnings { Console.print(warning.describe(keymap, names)) }
+```
+A name is case-sensitive, begins with an ASCII letter, and goes on with those, digits, `_`, `.` or `-`. A flag is given as its mask, such as `1 << 9`. The text has a rule on each line, and `#` begins a comment:
+
+    bind COMMAND PATTERN [when FLAGS]
+    unbind COMMAND [PATTERN] [when FLAGS]
+
+    unbind cut Ctrl+X
+    bind cut Alt+X when selection !terminal  # ! means that the flag has to be off.
+
+- `bind` adds a binding that ranks like any other. `unbind` removes as `remove` does, with `*` for any command. Held strokes stay held, and the next call judges them by the changed keymap.
+- If any line is bad, nothing changes, and the `LoadError` has each bad line's number, first problem and any offending word.
+- There's a `Warning` for each `unbind` that removed nothing. There's also one for each new binding and each binding from before the load that takes some of its inputs for another command, with strokes and a context that show it. They're ordered by line and then by winner. Waits are left to the audit.
+- `describe` prints a `Warning` or a `Conflict` with `bind` lines and flags' names, and falls back on a position or hex where a name is missing. Both hold positions, so describe them before you remove or load anything else.
+- `keymap.save(names)` returns `unbind *` and then a `bind` line for each binding. It fails with the position of the first one whose command or tested flag has no name. A saved text replaces all of the defaults, including any that you ship later.
+
 ## Speed
 With 500 bindings, bench/main.stet took 4 ns for a stroke of plain text, 26 ns for a shortcut, 110 ns for a stroke of a sequence when about 125 begin alike, and 3 ms for the audit. With 5,000, the audit took about a second. Adding a binding that begins with `*` is slower than adding any other, and takes milliseconds if it also ignores every modifier. The audit is exact, so its time has no useful bound. Dozens of panels that each bind the same key take tens of milliseconds, but conditions that are built as a logic puzzle can take far longer.
+
+In test/load_time.stet, loading 500 rules over 500 defaults took 7 ms with 80 keys, and 40 ms with 10. Warnings are found by the audit's search, once for each old and new binding that overlap, so with all of them on one key it took half a second. A load or a removal builds the keymap afresh, so remove many bindings in one call where you can.
 
 ## What's proved
 **Matching**
@@ -79,6 +112,14 @@ With 500 bindings, bench/main.stet took 4 ns for a stroke of plain text, 26 ns f
 - `add` appends its binding, and leaves the others as they were.
 - `bind` does the same with the pattern that `Pattern.parse` reads, and with your condition and command. If the text is refused, it fails with the parser's error and changes nothing. No text makes it panic. That the parser reads the text rightly is only tested.
 
+**Removing and loading**
+- `remove` leaves just the bindings that `Selector.selects` doesn't choose, in order, and returns how many went. Patterns that match the same strokes are equal, so no spelling is missed (proved.stet).
+- If the parser refuses a text, `load` fails with its errors and changes nothing. Otherwise the bindings are those that its rules leave, applied in order. No text makes a load panic or go on forever, given stack for the audit's search.
+- The proofs about matching and the audit hold for a changed keymap too, and after a load, each input has the same winner as in a new keymap with those bindings (proved.stet).
+- An `unbind` is warned of exactly if it selected nothing at its turn.
+- A new binding and an old one with another command are warned of, on the new one's line, exactly if the old one wins some input that the new one matches. The warning gives such an input, and typing it runs the old one's command, at once or at the timeout (proved.stet).
+- The rules `unbind *` and then a `bind` for each of some bindings leave just those, over any keymap (proved.stet).
+
 **The audit,** for any keymap
 - In each conflict, the winner wins the given strokes in the given context, and the other binding loses, ties or waits there as the kind says.
 - Typing those strokes into a new `Matcher`, one by one, runs the winner for all of them, at once or at the timeout, and nothing before it (proved.stet).
@@ -89,11 +130,15 @@ With 500 bindings, bench/main.stet took 4 ns for a stroke of plain text, 26 ns f
 
 The proofs about a keymap are checked here for two types of command, Int and the demo's, and those in proved.stet just for Int. None covers running out of memory.
 
-**Checked on every call.** `push` panics if four strokes are already held, which can't happen if you call `next` until `:wait` or `:idle` after each push. A `Key`, `Step` or `Condition` is checked where it's made, and so is the room or the index for a `Pattern`'s or a `Sequence`'s `then` and `at`.
+**Checked on every call.** `push` panics if four strokes are already held, which can't happen if you call `next` until `:wait` or `:idle` after each push. A `Key`, `Step`, `Condition` or `ContextFlag` is checked where it's made, and so is the room or the index for a `Pattern`'s or a `Sequence`'s `then` and `at`.
 
 **Only tested**
 - Reading patterns from text, and printing patterns, errors and conflicts. Each name of a key or a modifier is compared with its HID code, in tables that were written by hand.
+- Which names are refused, reading a text as rules or errors, which bindings a `Selector` chooses, and printing warnings.
+- That `save` writes the rules above and that they read back, so the whole round trip is only tested.
+- That warnings are in order, and that none is listed twice.
+- That a changed keymap's audit shows its conflicts with the same inputs as a new one's.
 - That a hidden binding is listed just once.
-- That the audit of an ordinary keymap with many panels ends in good time.
+- That the audit of an ordinary keymap with many panels ends in good time, and that 500 rules load in under a second.
 
-The tests also compare matching and the audit with a plain model that uses no masks, on keymaps of up to 60 bindings for the audit.
+The tests also compare matching, loading and the audit with a plain model that uses no masks, on keymaps of up to 60 bindings for the last two.

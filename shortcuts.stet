@@ -1,7 +1,8 @@
 // Finds the command that a keystroke means, among hundreds of keyboard shortcuts.
 //
 // Put the bindings in a Keymap, push each Stroke into a Matcher, and ask it for each Outcome.
-// `Keymap.audit` lists the bindings that are hidden or ambiguous.
+// `Keymap.audit` lists the bindings that are hidden or ambiguous. With Names for the commands and
+// the flags, `Keymap.load` and `Keymap.save` let users change their shortcuts in a text.
 
 pub module
 
