@@ -1,7 +1,8 @@
 # Notes
 
 ## Open questions
-- **Should a line be warned of when it loses to another line of the same text?** Here it isn't, since the ticket lists only winners from before the load. But a saved text begins with `unbind *` and binds everything afresh. So a user who adds `bind find Ctrl+K` to a saved text isn't told that `clear` still takes it in the terminal, and the audit doesn't list a special case either.
+- **Is a binding hidden if it only wins with two focus flags on?** Here it is. `F2 when editor` never runs beside `F2 when editor !terminal` if only one panel has the focus, so rule 7 calls for a conflict, though the ticket only speaks of leaving some out. So focus flags can add a `:hidden` conflict, which replaces that binding's ties and waits.
+- **Should the audit point out a binding that itself requires two focus flags?** Here it doesn't, even if a copy hides it. `F2 when editor terminal` matches nothing that the application has, so no other binding takes anything from it, and no conflict could show it. It would need a new kind of report.
 
 ## Rules that must always hold
 1. No keystroke is lost, doubled or reordered. Each is consumed by one command or handed back.
@@ -15,6 +16,8 @@
 9. A text applies whole or not at all, and afterwards the keymap matches and audits just like a new one given the resulting bindings in order.
 10. Loading what I saved, over any keymap, gives back exactly the saved bindings in order.
 11. I'm warned of every binding from before the load that takes my new shortcut for another command, and each such warning really happens.
+12. With no focus flags, or just one, the audit gives exactly what a plain audit gives.
+13. Giving focus flags never changes what a keystroke does.
 
 ## Other rules
 - A match is more specific if it has more strokes, then more named keys (not `*`), then more context flags, and then stricter modifiers. So `Shift?+Left` with a selection beats a plain `Left`, and a global `Ctrl+S` beats a terminal's `Ctrl+*`.
@@ -25,6 +28,7 @@
 - Each modifier key that a pattern tests adds 2 to its strictness, and "either side" adds 1 for the pair.
 - A longer binding never hides a shorter one, since a timeout still runs the shorter.
 - A hidden binding has one conflict, which names the winner for one of its inputs, and its ties and waits aren't listed. A tie that a more specific binding always settles isn't a conflict.
+- An audit with focus flags judges what's hidden or ambiguous by the contexts that have at most one of them on, and gives no other context. A tie or a wait is left out only if none of those shows it. It keeps the plain audit's strokes and context if that's one of them.
 - `Conflict.happens_in` tries only the conflict's own input. So for `:hidden` it says that the binding loses there, and only the audit says that it can never run.
 - Names in a pattern may be in any case. `Control`, `Option`, `Cmd`, `Super`, `Win`, `Return`, `Esc` and `Del` are read too, but never printed.
 - A pattern that names a modifier key twice in one stroke is refused, and a `Condition` with a flag both on and off panics where it's made.
@@ -33,6 +37,7 @@
 - `bind`, `unbind` and `when` are in lower case, and can also be names. A rule's second word is always its command, and the first `when` after that ends its pattern.
 - Only spaces and tabs separate a rule's words, so a form feed or a lone CR is part of a word. A byte order mark at the start of a text is ignored.
 - A bad line's first problem is its leftmost. An offending flag is given without its `!`.
+- A line isn't warned of for losing to another line of the same text, since a saved text would then warn of every deliberate special case at each load.
 - A warning's positions are those after the load. A binding that the text removed and bound again counts as the text's own.
 - Every `unbind` that removes nothing is warned of, including a saved text's `unbind *` over an empty keymap.
 - A binding is printed as its position if its command or any flag that it tests has no name, and a context is printed wholly in hex if any flag that's on has none.
