@@ -90,8 +90,11 @@ A name is case-sensitive, begins with an ASCII letter, and goes on with those, d
 - `bind` adds a binding that ranks like any other. `unbind` removes as `remove` does, with `*` for any command. Held strokes stay held, and the next call judges them by the changed keymap.
 - If any line is bad, nothing changes, and the `LoadError` has each bad line's number, first problem and any offending word.
 - There's a `Warning` for each `unbind` that removed nothing. There's also one for each new binding and each binding from before the load that takes some of its inputs for another command, with strokes and a context that show it. They're ordered by line and then by winner. Waits are left to the audit.
+- A line isn't warned of for losing to another line of the same text, since a saved text would then warn of every deliberate special case at each load.
 - `describe` prints a `Warning` or a `Conflict` with `bind` lines and flags' names, and falls back on a position or hex where a name is missing. Both hold positions, so describe them before you remove or load anything else.
 - `keymap.save(names)` returns `unbind *` and then a `bind` line for each binding. It fails with the position of the first one whose command or tested flag has no name. A saved text replaces all of the defaults, including any that you ship later.
+
+Keep a user's changes in a text of their own, and load it over the defaults. Then they're warned when a default takes their new shortcut. If they add the line to a saved text instead, the defaults are lines of that same text, and there's no warning.
 
 ## Speed
 With 500 bindings, bench/main.stet took 4 ns for a stroke of plain text, 26 ns for a shortcut, 110 ns for a stroke of a sequence when about 125 begin alike, and 3 ms for the audit. With 5,000, the audit took about a second. Adding a binding that begins with `*` is slower than adding any other, and takes milliseconds if it also ignores every modifier. The audit is exact, so its time has no useful bound. Dozens of panels that each bind the same key take tens of milliseconds, but conditions that are built as a logic puzzle can take far longer.

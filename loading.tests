@@ -120,6 +120,15 @@ test "a wait isn't warned of, and nor is a loss to the text's own binding" {
   expect keymap.load(text, sample_names()).is_empty()
 }
 
+test "a line that's warned of over the defaults isn't when it's added to a saved text" {
+  var keymap = defaults()
+  names = sample_names()
+  saved = keymap.save(names)
+  expect keymap.load("bind find Ctrl+K", names) == [loses(1, 5, 3, "LCtrl+K", terminal)]
+  expect keymap.load(saved + "bind find Ctrl+K", names).is_empty()
+  expect press(keymap, "LCtrl+K", terminal) == :command(:clear, typed("LCtrl+K"))
+}
+
 const pieces: List<Text> = [
   "bind ", "\nbind find ", "\nunbind * ", "\nunbind ", "cut ", "* ", "Ctrl+K ", "when ", "editor ",
   "!", "+", "?", "0x", "#", "\t", "\r", "\n", "é",
