@@ -141,6 +141,15 @@ pub fn all_contexts(flags: [Flag] = few_flags) -> List<u64> {
   contexts
 }
 
+pub fn has_one_focus_at_most(context: u64, focus: u64) -> Bool {
+  var focused = 0
+  for flag in 0..64 {
+    if is_set(focus, flag) and is_set(context, flag) { focused += 1 }
+  }
+
+  focused <= 1
+}
+
 // Returns the position of the most specific trigger that matches, and of equals, the last.
 pub fn winner(triggers: [PlainTrigger], strokes: [Stroke], context: u64) -> Int? {
   var best: Int? = none

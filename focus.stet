@@ -1,0 +1,30 @@
+// Keeps a search to the contexts that an application can have, given its focus flags: a set of
+// context flags of which at most one is ever on.
+
+import ./search { Input, find_input }
+import ./trigger { Condition, Context, Trigger }
+
+pub fn is_possible(context: Context, focus: Context) -> Bool { (context & focus).count_ones() <= 1 }
+
+// Does what `find_input` does, among the possible contexts. If that one's answer is possible, this
+// one's is the same.
+pub fn find_possible_input(wanted: [Trigger], unwanted: [Trigger], focus: Context) -> Input? {
+  proved require not wanted.is_empty()
+  proved require every other in unwanted {
+    any trigger in wanted { other.pattern.size <= trigger.pattern.size }
+  }
+
+  first = try find_input(wanted, unwanted)
+  if is_possible(first.context, focus) { return first }
+
+  // That was only one of the answers, so try each panel with the others' flags off. Its own flag is
+  // left free, which covers the contexts in which no panel has the focus.
+  for index in 0..64 {
+    flag = u64(1) << index
+    if (focus & flag) == 0 { continue }
+    alone = Trigger { pattern: wanted[0].pattern, condition: Condition { off: focus & ~flag } }
+    if find_input(wanted + [alone], unwanted) is some(input) { return input }
+  }
+
+  none
+}
