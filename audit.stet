@@ -2,6 +2,7 @@
 
 part losses, proofs/audit, proofs/losses
 
+import ./focus { find_possible_input, is_possible }
 import ./keymap { Keymap, is_at_least }
 import ./names { Names }
 import ./search { Input, find_input, is_longest, may_overlap }
@@ -56,29 +57,32 @@ fn Conflict.sentence(self, binding: Str, winner: Str, context: Str) -> Text {
   "{binding} {problem} {winner}: try {@strokes} {context}"
 }
 
-pub fn conflicts_in<Command: Plain>(keymap: Keymap<Command>) -> List<Conflict> {
-  claim every conflict in result { conflict.is_real_in(keymap) } by {
-    real_in_keymap(keymap, conflict)
+pub fn conflicts_in<Command: Plain>(keymap: Keymap<Command>, focus: Context) -> List<Conflict> {
+  claim every conflict in result { conflict.is_real_given(keymap, focus) } by {
+    real_in_keymap(keymap, conflict, focus)
   }
 
-  claim is_complete(result, keymap) by { complete_in_keymap(keymap, result) }
+  claim is_complete(result, keymap, focus) by { complete_in_keymap(keymap, result, focus) }
   claim is_in_order(result)
 
   triggers = keymap.bindings.map(binding => binding.trigger)
   var conflicts = List<Conflict>()
   for binding, own in triggers {
     invariant every conflict in conflicts {
-      conflict.binding < binding and is_real(triggers, conflict)
+      conflict.binding < binding and is_real(triggers, conflict, focus)
     }
 
-    invariant every done in 0..binding { lists_all_of(conflicts, triggers, done) }
+    invariant every done in 0..binding { lists_all_of(conflicts, triggers, done, focus) }
+
+    // A binding that requires two focus flags matches nothing, so it has nothing to lose.
+    if not is_possible(own.condition.on, focus) { continue }
 
     rivals = betters(triggers, binding)
-    winning = find_input([own], rivals)
+    winning = find_possible_input([own], rivals, focus)
     found: List<Conflict> = if winning is none {
-      [hidden_conflict(keymap, binding)]
+      [hidden_conflict(keymap, binding, focus)]
     } else {
-      ambiguities(triggers, binding, rivals)
+      ambiguities(triggers, binding, rivals, focus)
     }
 
     conflicts.append(found)
@@ -87,40 +91,59 @@ pub fn conflicts_in<Command: Plain>(keymap: Keymap<Command>) -> List<Conflict> {
   conflicts
 }
 
-// Any input that a hidden binding matches will do, since it loses them all.
-fn hidden_conflict<Command: Plain>(keymap: Keymap<Command>, binding: Size) -> Conflict {
-  proved require binding < keymap.bindings.size, not runs(keymap.triggers(), binding)
-  claim result.kind == :hidden and result.binding == binding and is_real(keymap.triggers(), result)
+// Any possible input that a hidden binding matches will do, since it loses them all.
+fn hidden_conflict<Command: Plain>(
+  keymap: Keymap<Command>,
+  binding: Size,
+  focus: Context,
+) -> Conflict {
+  proved require binding < keymap.bindings.size, not runs(keymap.triggers(), binding, focus)
+  proved require is_possible(keymap.bindings[binding].trigger.condition.on, focus)
+  claim result.kind == :hidden
+    and result.binding == binding
+    and is_real(keymap.triggers(), result, focus)
 
   own = keymap.bindings[binding].trigger
   proof something_matches(own)
-  input = find_input([own], []) else never
+  input = find_possible_input([own], [], focus) else never
   proof whole_input_matches(own, input)
   winner = keymap.find(input.strokes, input.context) else never
-  proof winner_hides(keymap, binding, winner, input)
+  proof winner_hides(keymap, binding, winner, input, focus)
   conflict_at(input, :hidden, binding, winner)
 }
 
 // Lists the ties that a binding loses and the longer bindings that it waits for.
-fn ambiguities(triggers: [Trigger], binding: Size, rivals: [Trigger]) -> List<Conflict> {
+fn ambiguities(
+  triggers: [Trigger],
+  binding: Size,
+  rivals: [Trigger],
+  focus: Context,
+) -> List<Conflict> {
   proved require binding < triggers.size,
     are_betters(rivals, triggers, binding),
-    runs(triggers, binding)
-  claim every conflict in result { conflict.binding == binding and is_real(triggers, conflict) }
-  claim lists_ambiguities(result, triggers, binding, triggers.size) and is_in_order(result)
+    runs(triggers, binding, focus)
+  claim every conflict in result {
+    conflict.binding == binding and is_real(triggers, conflict, focus)
+  }
+
+  claim lists_ambiguities(result, triggers, binding, triggers.size, focus) and is_in_order(result)
 
   own = triggers[binding]
   var conflicts = List<Conflict>()
   for winner, other in triggers {
     invariant every conflict in conflicts {
-      conflict.binding == binding and conflict.winner < winner and is_real(triggers, conflict)
+      conflict.binding == binding
+        and conflict.winner < winner
+        and is_real(triggers, conflict, focus)
     }
 
     // No tie with an earlier winner has been missed, and no wait for one.
-    invariant lists_ambiguities(conflicts, triggers, binding, winner)
+    invariant lists_ambiguities(conflicts, triggers, binding, winner, focus)
 
-    proof conflicts_overlap(triggers, binding, winner)
-    if may_overlap(own, other) and ambiguity(triggers, binding, rivals, winner) is some(conflict) {
+    proof conflicts_overlap(triggers, binding, winner, focus)
+    if may_overlap(own, other)
+        and is_possible(own.condition.on | other.condition.on, focus)
+        and ambiguity(triggers, binding, rivals, winner, focus) is some(conflict) {
       conflicts.push(conflict)
     }
   }
@@ -128,19 +151,25 @@ fn ambiguities(triggers: [Trigger], binding: Size, rivals: [Trigger]) -> List<Co
   conflicts
 }
 
-fn ambiguity(triggers: [Trigger], binding: Size, rivals: [Trigger], winner: Size) -> Conflict? {
+fn ambiguity(
+  triggers: [Trigger],
+  binding: Size,
+  rivals: [Trigger],
+  winner: Size,
+  focus: Context,
+) -> Conflict? {
   proved require binding < triggers.size, winner < triggers.size
-  proved require are_betters(rivals, triggers, binding), runs(triggers, binding)
+  proved require are_betters(rivals, triggers, binding), runs(triggers, binding, focus)
   claim if result is some(found) {
-    found.binding == binding and found.winner == winner and is_real(triggers, found)
+    found.binding == binding and found.winner == winner and is_real(triggers, found, focus)
   }
 
   claim every conflict: Conflict {
-    if conflict.winner == winner and is_ambiguity_of(triggers, binding, conflict) {
+    if conflict.winner == winner and is_ambiguity_of(triggers, binding, conflict, focus) {
       result is some(found) and found.kind == conflict.kind
     }
   } by {
-    ambiguity_has_one_kind(triggers, binding, conflict)
+    ambiguity_has_one_kind(triggers, binding, conflict, focus)
   }
 
   own = triggers[binding]
@@ -150,11 +179,11 @@ fn ambiguity(triggers: [Trigger], binding: Size, rivals: [Trigger], winner: Size
     spec winners_rivals = unwanted
     unwanted.extend(rivals)
     proof prefix_is_separation(triggers, binding, rivals, winner, winners_rivals)
-    conflict_at(try find_input([own, other], unwanted), :prefix, binding, winner)
+    conflict_at(try find_possible_input([own, other], unwanted, focus), :prefix, binding, winner)
   } else if winner > binding and other.specificity() == own.specificity() {
     unwanted = betters(triggers, winner)
     proof tie_is_separation(triggers, binding, winner, unwanted)
-    conflict_at(try find_input([own, other], unwanted), :tie, binding, winner)
+    conflict_at(try find_possible_input([own, other], unwanted, focus), :tie, binding, winner)
   } else {
     none
   }
@@ -195,19 +224,39 @@ pub spec fn Conflict.is_shown_in<Command: Plain>(self, keymap: Keymap<Command>) 
   }
 }
 
-// Its input shows it, and it calls the binding hidden exactly if that wins no input at all.
 pub spec fn Conflict.is_real_in<Command: Plain>(self, keymap: Keymap<Command>) -> Bool {
-  @is_shown_in(keymap) and (@kind == :hidden) != keymap.can_run(@binding)
+  @is_real_given(keymap, 0)
 }
 
-// Each binding that can't run is listed as hidden. For any other, each tie and each wait that some
-// input shows is listed, though perhaps with another input.
-pub spec fn is_complete<Command: Plain>(listed: [Conflict], keymap: Keymap<Command>) -> Bool {
+// Its input is possible and shows it, and it calls the binding hidden exactly if that wins no
+// possible input at all.
+pub spec fn Conflict.is_real_given<Command: Plain>(
+  self,
+  keymap: Keymap<Command>,
+  focus: Context,
+) -> Bool {
+  is_possible(@context, focus)
+    and @is_shown_in(keymap)
+    and (@kind == :hidden) != keymap.can_run_given(@binding, focus)
+}
+
+// Each binding that can't run is listed as hidden, unless it requires two focus flags. For any
+// other, each tie and each wait that some possible input shows is listed, though perhaps with
+// another input.
+pub spec fn is_complete<Command: Plain>(
+  listed: [Conflict],
+  keymap: Keymap<Command>,
+  focus: Context,
+) -> Bool {
   (every binding in 0..keymap.bindings.size {
-    keymap.can_run(binding) or lists_as_hidden(listed, binding)
+    if is_possible(keymap.bindings[binding].trigger.condition.on, focus) {
+      keymap.can_run_given(binding, focus) or lists_as_hidden(listed, binding)
+    }
   })
     and every conflict: Conflict {
-      if conflict.kind != :hidden and conflict.is_real_in(keymap) { lists(listed, conflict) }
+      if conflict.kind != :hidden and conflict.is_real_given(keymap, focus) {
+        lists(listed, conflict)
+      }
     }
 }
 

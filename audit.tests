@@ -1,6 +1,6 @@
 import random
 import ./matcher { Matcher }
-import ./model { PlainTrigger, all_contexts, list_of, typed, winner }
+import ./model { PlainTrigger, all_contexts, has_one_focus_at_most, list_of, typed, winner }
 import ./panels { covering_conditions, stray_condition }
 import ./stroke { Stroke }
 import ./trigger { Condition }
@@ -148,8 +148,9 @@ fn plain_conflicts(
   }
 
   found.retain(((_, binding, _)) => can_win.has(binding))
-  for i in 0..triggers.size {
-    if not can_win.has(i) { found.add((:hidden, i, none)) }
+  for i, trigger in triggers {
+    can_match = contexts.any(context => trigger.begins_with([], context))
+    if can_match and not can_win.has(i) { found.add((:hidden, i, none)) }
   }
 
   found
@@ -182,8 +183,13 @@ test "the wide worlds have each kind of conflict, at each length" {
   expect seen.size == 3 * 4 - 1
 }
 
-fn expect_plain_conflicts(triggers: [PlainTrigger], inputs: [List<Stroke>], contexts: [Context]) {
-  listed: List<(ConflictKind, Int, Int?)> = numbered_keymap(triggers).audit().map(found => {
+fn expect_plain_conflicts(
+  triggers: [PlainTrigger],
+  inputs: [List<Stroke>],
+  contexts: [Context],
+  focus: Context = 0,
+) {
+  listed: List<(ConflictKind, Int, Int?)> = numbered_keymap(triggers).audit(focus).map(found => {
     (
       found.kind,
       Int(found.binding),
@@ -191,7 +197,8 @@ fn expect_plain_conflicts(triggers: [PlainTrigger], inputs: [List<Stroke>], cont
     )
   })
 
-  expected = plain_conflicts(triggers, inputs, contexts)
+  possible = contexts.filter(context => has_one_focus_at_most(context, focus))
+  expected = plain_conflicts(triggers, inputs, possible)
   expect Set.of(listed) == expected and listed.size == expected.size
 }
 
@@ -199,9 +206,10 @@ test "typing a conflict's strokes shows the conflict" (seed: Int, has_modifier: 
   expect_typing_shows_conflicts(World(seed, each(1, 2, 4), has_modifier).triggers)
 }
 
-fn expect_typing_shows_conflicts(triggers: [PlainTrigger]) {
+fn expect_typing_shows_conflicts(triggers: [PlainTrigger], focus: Context = 0) {
   keymap = numbered_keymap(triggers)
-  for found in keymap.audit() {
+  for found in keymap.audit(focus) {
+    expect has_one_focus_at_most(found.context, focus)
     own = triggers[found.binding]
     strokes = list_of(found.strokes)
     expect own.allows(strokes[..own.steps.size], found.context)
@@ -235,4 +243,43 @@ test "a conflict that doesn't happen isn't confirmed" {
     conflict(:tie, 4, 1, "A", 0),
     conflict(:prefix, 4, 3, "B C", 0),
   ).happens_in(keymap)
+}
+
+// Some of the flags that the world's bindings test, and any that they don't.
+fn random_focus(world: WideWorld, seed: Int, others: Context) -> Context {
+  var rng = random.new(seed)
+  tested = world.contexts[world.contexts.size - 1]
+  world.contexts[rng.below(world.contexts.size)] | (others & ~tested)
+}
+
+test "with focus flags, it lists just what trying every possible input finds" (
+  seed: Int,
+  others: Context,
+) {
+  world = WideWorld(seed)
+  focus = random_focus(world, seed, others)
+  expect_plain_conflicts(world.triggers, world.inputs, world.contexts, focus)
+  expect_typing_shows_conflicts(world.triggers, focus)
+}
+
+test "a conflict in a possible context stays as it is, unless its binding is now hidden" (
+  seed: Int,
+) {
+  world = WideWorld(seed)
+  focus = random_focus(world, seed, 0)
+  keymap = numbered_keymap(world.triggers)
+  listed = keymap.audit(focus)
+  for plain in keymap.audit().filter(found => has_one_focus_at_most(found.context, focus)) {
+    is_hidden = listed.any(found => found.kind == :hidden and found.binding == plain.binding)
+    expect listed.has(plain) == (is_hidden == (plain.kind == :hidden))
+  }
+}
+
+test "one focus flag changes nothing" (seed: Int) {
+  world = WideWorld(seed)
+  keymap = numbered_keymap(world.triggers)
+  plain = keymap.audit()
+  for focus in world.contexts.filter(flags => flags.count_ones() <= 1) {
+    expect keymap.audit(focus) == plain
+  }
 }

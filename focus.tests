@@ -1,6 +1,10 @@
 import random
-import ./model { Flag, all_contexts, has_one_focus_at_most }
+import ./audit { Conflict, ConflictKind }
+import ./keymap { Keymap }
+import ./matcher { Matcher }
+import ./model { Flag, all_contexts, has_one_focus_at_most, typed }
 import ./pattern { Pattern }
+import ./sample { Command, editor, sample_names, selection, terminal }
 
 fn when(on: Context, off: Context = 0) -> Trigger {
   Trigger { pattern: Pattern.parse("A"), condition: Condition { on, off } }
@@ -51,4 +55,105 @@ test "it agrees with trying every possible context" (seed: Int) {
       none => expect possible.is_empty()
     }
   }
+}
+
+const suggest: Context = 1 << 3
+const explorer: Context = 1 << 63
+const panels = editor | terminal | explorer
+
+// Each binding is a pattern and its flags, as in a user's text, and gets a command of its own.
+fn keymap_of(bindings: [Str]) -> Keymap<Command> {
+  var keymap = Keymap<Command>(), names = sample_names()
+  names.add_flag("suggest", suggest)
+  names.add_flag("explorer", explorer)
+  for i, binding in bindings { _ = keymap.load("bind {Command.all[i]} {binding}", names) }
+  keymap
+}
+
+fn conflict(kind: ConflictKind, binding: Size, by: Size, keys: Str, context: Context) -> Conflict {
+  Conflict { kind, binding, winner: by, strokes: typed(keys), context }
+}
+
+fn copy_in_each_panel() -> Keymap<Command> {
+  keymap_of(["Ctrl+C when editor", "Ctrl+C when terminal", "Ctrl+C when explorer"])
+}
+
+test "panels that bind the same key don't tie" {
+  expect copy_in_each_panel().audit(focus: each(panels, ~u64(0))).is_empty()
+}
+
+test "a panel whose flag isn't given still ties with the others" {
+  expect copy_in_each_panel().audit(focus: editor | terminal) == [
+    conflict(:tie, 0, 2, "LCtrl+C", editor | explorer),
+    conflict(:tie, 1, 2, "LCtrl+C", terminal | explorer),
+  ]
+}
+
+test "with no focus flags or just one, every tie is listed" {
+  keymap = copy_in_each_panel()
+  expect each(keymap.audit(), keymap.audit(focus: 0), keymap.audit(focus: explorer)) == [
+    conflict(:tie, 0, 1, "LCtrl+C", editor | terminal),
+    conflict(:tie, 0, 2, "LCtrl+C", editor | explorer),
+    conflict(:tie, 1, 2, "LCtrl+C", terminal | explorer),
+  ]
+}
+
+test "a binding waits for a global sequence, but not for another panel's" {
+  keymap = keymap_of(["Ctrl+K when terminal", "Ctrl+K Ctrl+C when editor", "Ctrl+K Ctrl+S"])
+  global = conflict(:prefix, 0, 2, "LCtrl+K LCtrl+S", terminal)
+  expect keymap.audit() == [conflict(:prefix, 0, 1, "LCtrl+K LCtrl+C", editor | terminal), global]
+  expect keymap.audit(focus: panels) == [global]
+}
+
+test "a tie within one panel is listed" {
+  keymap = keymap_of([
+    "Escape when editor selection",
+    "Escape when editor suggest",
+    "Escape when terminal selection",
+  ])
+
+  expect keymap.audit().map(found => found.kind) == [:tie, :tie, :tie]
+  expect keymap.audit(focus: panels)
+    == [conflict(:tie, 0, 1, "Escape", editor | selection | suggest)]
+}
+
+test "a binding that's hidden within one panel is listed" {
+  keymap = keymap_of(["F2 when explorer", "F2 when explorer", "F2 when editor"])
+  hidden = conflict(:hidden, 0, 1, "F2", explorer)
+  expect keymap.audit() == [hidden, conflict(:tie, 1, 2, "F2", editor | explorer)]
+  expect keymap.audit(focus: panels) == [hidden]
+}
+
+test "a keystroke with two focus flags on still runs its command after an audit" {
+  keymap = copy_in_each_panel()
+  expect keymap.audit(focus: panels).is_empty()
+
+  var matcher = Matcher()
+  matcher.push(typed("LCtrl+C").at(0))
+  expect matcher.next(keymap, editor | terminal)
+    == :command(keymap.bindings[1].command, typed("LCtrl+C"))
+}
+
+test "a tie or a wait that's first found with two panels is kept if one panel shows it too" {
+  (kind, keys) = each((ConflictKind.tie, "F2"), (ConflictKind.prefix, "F2 A"))
+  keymap = keymap_of(["F2 when editor", "{keys} when selection", "{keys} when !terminal !suggest"])
+  expect keymap.audit()[0] == conflict(kind, 0, 1, keys, editor | selection | terminal)
+  expect keymap.audit(focus: panels)[0] == conflict(kind, 0, 1, keys, editor | selection | suggest)
+}
+
+test "a binding that only wins with two focus flags on is hidden" {
+  keymap = keymap_of(["F2 when editor", "F2 when editor !terminal"])
+  expect keymap.audit().is_empty()
+  expect keymap.audit(focus: panels) == [conflict(:hidden, 0, 1, "F2", editor)]
+}
+
+test "a binding that only wins when no panel has the focus isn't hidden" {
+  keymap = keymap_of(["F2", "F2 when editor", "F2 when terminal", "F2 when explorer"])
+  expect keymap.audit(focus: panels).is_empty()
+}
+
+test "a binding that requires two focus flags is in no conflict" {
+  keymap = keymap_of(["F2 when editor terminal", "F2 when editor terminal", "F2 A"])
+  expect keymap.audit().map(found => found.kind) == [:hidden, :prefix]
+  expect keymap.audit(focus: panels).is_empty()
 }

@@ -3,6 +3,7 @@
 part proofs/keymap
 
 import ./audit { Conflict }
+import ./focus { is_possible }
 import ./loading { Warning, apply_rules }
 import ./names { Names }
 import ./notation { ParseError }
@@ -191,16 +192,22 @@ pub fn Keymap.find(self, strokes: Sequence, context: Context) -> Size? {
 
 // Lists the conflicts, in the order of the bindings that suffer from them. A hidden binding has
 // just one, and any other has one for each binding that it loses a tie to or has to wait for.
-pub fn Keymap.audit(self) -> List<Conflict> {
+//
+// `focus` has the flags of which at most one is ever on, such as `editor | terminal`. The audit
+// takes no account of the contexts that have more.
+pub fn Keymap.audit(self, focus: Context = 0) -> List<Conflict> {
   claim terminates
 
   // The search recurses once for each bit that it decides, so at most 128 times.
   claim never panics except ["deep recursion"]
-  claim every conflict in result { conflict.is_real_in(self) and conflict.happens_in(self) }
-  claim audit.is_complete(result, self)
+  claim every conflict in result {
+    conflict.is_real_given(self, focus) and conflict.happens_in(self)
+  }
+
+  claim audit.is_complete(result, self, focus)
   claim audit.is_in_order(result)
 
-  audit.conflicts_in(self)
+  audit.conflicts_in(self, focus)
 }
 
 // Returns the position of the best binding of at most `longest` strokes that agrees with these as
@@ -246,10 +253,15 @@ pub spec fn Keymap.wins(self, position: Int, strokes: Sequence, context: Context
     }
 }
 
-pub spec fn Keymap.can_run(self, position: Int) -> Bool {
+pub spec fn Keymap.can_run(self, position: Int) -> Bool { @can_run_given(position, 0) }
+
+// The binding wins some strokes in a context that has at most one of the focus flags on.
+pub spec fn Keymap.can_run_given(self, position: Int, focus: Context) -> Bool {
   opaque
   any strokes: Sequence {
-    any context: Context { @wins(position, strokes, context) }
+    any context: Context {
+      is_possible(context, focus) and @wins(position, strokes, context)
+    }
   }
 }
 

@@ -20,9 +20,11 @@ spec fn wins_front(triggers: [Trigger], position: Int, input: Input) -> Bool {
     }
 }
 
-spec fn runs(triggers: [Trigger], position: Int) -> Bool {
+spec fn runs(triggers: [Trigger], position: Int, focus: Context) -> Bool {
   opaque
-  any input: Input { wins_front(triggers, position, input) }
+  any input: Input {
+    is_possible(input.context, focus) and wins_front(triggers, position, input)
+  }
 }
 
 spec fn Conflict.input(self) -> Input { Input { strokes: @strokes, context: @context } }
@@ -43,8 +45,10 @@ spec fn is_shown(triggers: [Trigger], conflict: Conflict) -> Bool {
     }
 }
 
-spec fn is_real(triggers: [Trigger], conflict: Conflict) -> Bool {
-  is_shown(triggers, conflict) and (conflict.kind == :hidden) != runs(triggers, conflict.binding)
+spec fn is_real(triggers: [Trigger], conflict: Conflict, focus: Context) -> Bool {
+  is_possible(conflict.context, focus)
+    and is_shown(triggers, conflict)
+    and (conflict.kind == :hidden) != runs(triggers, conflict.binding, focus)
 }
 
 spec fn is_better(triggers: [Trigger], i: Int, position: Int) -> Bool {
@@ -117,30 +121,56 @@ proof fn tie_is_separation(
   }
 }
 
-spec fn is_ambiguity_of(triggers: [Trigger], binding: Int, conflict: Conflict) -> Bool {
-  conflict.binding == binding and conflict.kind != :hidden and is_shown(triggers, conflict)
+spec fn is_ambiguity_of(
+  triggers: [Trigger],
+  binding: Int,
+  conflict: Conflict,
+  focus: Context,
+) -> Bool {
+  conflict.binding == binding
+    and conflict.kind != :hidden
+    and is_possible(conflict.context, focus)
+    and is_shown(triggers, conflict)
 }
 
 // The binding's ties and waits are listed, for each winner before `end`.
-spec fn lists_ambiguities(listed: [Conflict], triggers: [Trigger], binding: Int, end: Int) -> Bool {
+spec fn lists_ambiguities(
+  listed: [Conflict],
+  triggers: [Trigger],
+  binding: Int,
+  end: Int,
+  focus: Context,
+) -> Bool {
   every conflict: Conflict {
-    if conflict.winner < end and is_ambiguity_of(triggers, binding, conflict) {
+    if conflict.winner < end and is_ambiguity_of(triggers, binding, conflict, focus) {
       lists(listed, conflict)
     }
   }
 }
 
-spec fn lists_all_of(listed: [Conflict], triggers: [Trigger], binding: Int) -> Bool {
+spec fn lists_all_of(
+  listed: [Conflict],
+  triggers: [Trigger],
+  binding: Int,
+  focus: Context,
+) -> Bool {
   opaque
-  if runs(triggers, binding) {
-    lists_ambiguities(listed, triggers, binding, triggers.size)
+  own = triggers.get(binding) else return false
+  if not is_possible(own.condition.on, focus) { return true }
+  if runs(triggers, binding, focus) {
+    lists_ambiguities(listed, triggers, binding, triggers.size, focus)
   } else {
     lists_as_hidden(listed, binding)
   }
 }
 
-proof fn ambiguity_has_one_kind(triggers: [Trigger], binding: Size, conflict: Conflict) {
-  require is_ambiguity_of(triggers, binding, conflict)
+proof fn ambiguity_has_one_kind(
+  triggers: [Trigger],
+  binding: Size,
+  conflict: Conflict,
+  focus: Context,
+) {
+  require is_ambiguity_of(triggers, binding, conflict, focus)
   claim conflict == conflict_at(conflict.input(), conflict.kind, binding, conflict.winner)
   claim triggers.get(binding) is some(own)
     and triggers.get(conflict.winner) is some(other)
@@ -154,11 +184,12 @@ proof fn ambiguity_has_one_kind(triggers: [Trigger], binding: Size, conflict: Co
     }
 }
 
-proof fn conflicts_overlap(triggers: [Trigger], binding: Size, winner: Size) {
+proof fn conflicts_overlap(triggers: [Trigger], binding: Size, winner: Size, focus: Context) {
   require binding < triggers.size, winner < triggers.size
   claim every conflict: Conflict {
-    if conflict.winner == winner and is_ambiguity_of(triggers, binding, conflict) {
+    if conflict.winner == winner and is_ambiguity_of(triggers, binding, conflict, focus) {
       may_overlap(triggers[binding], triggers[winner])
+        and is_possible(triggers[binding].condition.on | triggers[winner].condition.on, focus)
     }
   }
 }
@@ -206,8 +237,10 @@ proof fn winner_hides<Command: Plain>(
   binding: Size,
   winner: Size,
   input: Input,
+  focus: Context,
 ) {
-  require binding < keymap.bindings.size, not runs(keymap.triggers(), binding)
+  require binding < keymap.bindings.size, not runs(keymap.triggers(), binding, focus)
+  require is_possible(input.context, focus)
   require keymap.bindings[binding].trigger.matches(input.strokes, input.context),
     keymap.wins(winner, input.strokes, input.context)
   claim is_shown(keymap.triggers(), conflict_at(input, :hidden, binding, winner))
@@ -216,31 +249,39 @@ proof fn winner_hides<Command: Plain>(
   whole_input_matches(keymap.bindings[binding].trigger, input)
 }
 
-proof fn runs_in_keymap<Command: Plain>(keymap: Keymap<Command>, position: Size) {
+proof fn runs_in_keymap<Command: Plain>(keymap: Keymap<Command>, position: Size, focus: Context) {
   require position < keymap.bindings.size
-  claim runs(keymap.triggers(), position) == keymap.can_run(position)
+  claim runs(keymap.triggers(), position, focus) == keymap.can_run_given(position, focus)
 
   prove every input: Input {
-    if wins_front(keymap.triggers(), position, input) { keymap.can_run(position) }
+    if is_possible(input.context, focus) and wins_front(keymap.triggers(), position, input) {
+      keymap.can_run_given(position, focus)
+    }
   } by {
     wins_in_keymap(keymap, position, input)
   }
 
   prove every strokes: Sequence {
     every context: Context {
-      if keymap.wins(position, strokes, context) { runs(keymap.triggers(), position) }
+      if is_possible(context, focus) and keymap.wins(position, strokes, context) {
+        runs(keymap.triggers(), position, focus)
+      }
     }
   } by {
     wins_whole_input(keymap, position, Input { strokes, context })
   }
 }
 
-proof fn real_in_keymap<Command: Plain>(keymap: Keymap<Command>, conflict: Conflict) {
-  claim is_real(keymap.triggers(), conflict) == conflict.is_real_in(keymap)
+proof fn real_in_keymap<Command: Plain>(
+  keymap: Keymap<Command>,
+  conflict: Conflict,
+  focus: Context,
+) {
+  claim is_real(keymap.triggers(), conflict, focus) == conflict.is_real_given(keymap, focus)
 
   if conflict.binding < keymap.bindings.size and conflict.winner < keymap.bindings.size {
     own = keymap.bindings[conflict.binding].trigger
-    runs_in_keymap(keymap, conflict.binding)
+    runs_in_keymap(keymap, conflict.binding, focus)
     wins_whole_input(keymap, conflict.winner, conflict.input())
     wins_in_keymap(keymap, conflict.binding, conflict.input())
     whole_input_matches(own, conflict.input())
@@ -274,17 +315,23 @@ proof fn finding_shows<Command: Plain>(keymap: Keymap<Command>, conflict: Confli
   all_are_first(conflict.strokes)
 }
 
-proof fn complete_in_keymap<Command: Plain>(keymap: Keymap<Command>, listed: [Conflict]) {
+proof fn complete_in_keymap<Command: Plain>(
+  keymap: Keymap<Command>,
+  listed: [Conflict],
+  focus: Context,
+) {
   require every binding in 0..keymap.bindings.size {
-    lists_all_of(listed, keymap.triggers(), binding)
+    lists_all_of(listed, keymap.triggers(), binding, focus)
   }
 
-  claim is_complete(listed, keymap)
+  claim is_complete(listed, keymap, focus)
 
   prove every conflict: Conflict {
-    if conflict.kind != :hidden and conflict.is_real_in(keymap) { lists(listed, conflict) }
+    if conflict.kind != :hidden and conflict.is_real_given(keymap, focus) {
+      lists(listed, conflict)
+    }
   } by {
-    real_in_keymap(keymap, conflict)
-    prove lists_all_of(listed, keymap.triggers(), conflict.binding)
+    real_in_keymap(keymap, conflict, focus)
+    prove lists_all_of(listed, keymap.triggers(), conflict.binding, focus)
   }
 }
