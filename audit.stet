@@ -2,7 +2,7 @@
 
 part losses, proofs/audit, proofs/losses
 
-import ./focus { find_possible_input, is_possible }
+import ./focus { find_possible_input, is_possible, required_flags_are_possible }
 import ./keymap { Keymap, is_at_least }
 import ./names { Names }
 import ./search { Input, find_input, is_longest, may_overlap }

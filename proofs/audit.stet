@@ -191,6 +191,8 @@ proof fn conflicts_overlap(triggers: [Trigger], binding: Size, winner: Size, foc
       may_overlap(triggers[binding], triggers[winner])
         and is_possible(triggers[binding].condition.on | triggers[winner].condition.on, focus)
     }
+  } by {
+    required_flags_are_possible(triggers[binding], triggers[winner], conflict.input(), focus)
   }
 }
 
@@ -332,6 +334,7 @@ proof fn complete_in_keymap<Command: Plain>(
     }
   } by {
     real_in_keymap(keymap, conflict, focus)
+    conflicts_overlap(keymap.triggers(), conflict.binding, conflict.winner, focus)
     prove lists_all_of(listed, keymap.triggers(), conflict.binding, focus)
   }
 }
