@@ -124,6 +124,17 @@ proof fn front_agrees(trigger: Trigger, strokes: Sequence, count: shortcuts.Stro
   prove every i in 0..strokes.first(count).size() { strokes.first(count).at(i) == strokes.at(i) }
 }
 
+// Focus flags never silence trouble that the application can meet. If a binding has a conflict in
+// a possible context, the audit lists that binding, whichever context the plain audit would give.
+pub proof fn focus_buries_nothing(keymap: Keymap<Int>, conflict: Conflict, focus: Context) {
+  require conflict.is_real_in(keymap), (conflict.context & focus).count_ones() <= 1
+  claim any listed in keymap.audit(focus) { listed.binding == conflict.binding }
+
+  own = keymap.bindings[conflict.binding].trigger
+  prove own.condition.holds(conflict.context)
+  prove (own.condition.on & focus).count_ones() <= 1
+}
+
 // Adds a binding, and returns who then wins an input. The new binding takes it just if it matches
 // and is at least as specific as the last winner. Otherwise the winner doesn't change.
 pub fn winner_after_adding(
