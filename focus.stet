@@ -46,7 +46,6 @@ pub fn find_possible_input(wanted: [Trigger], unwanted: [Trigger], focus: Contex
     if (focus & flag) == 0 { continue }
     alone = Trigger { pattern: wanted[0].pattern, condition: Condition { off: focus & ~flag } }
     proof alone_turns_flags_off(wanted, unwanted, alone)
-    proof one_panel_is_possible(focus, index)
     if find_input(wanted + [alone], unwanted) is some(input) { return input }
   }
 

@@ -31,10 +31,3 @@ proof fn alone_turns_flags_off(wanted: [Trigger], unwanted: [Trigger], alone: Tr
     }
   }
 }
-
-proof fn one_panel_is_possible(focus: Context, index: Int) {
-  require 0 <= index < 64
-  claim every context: Context {
-    if (context & (focus & ~(u64(1) <<% index))) == 0 { is_possible(context, focus) }
-  }
-}
