@@ -64,6 +64,20 @@ Each conflict has a binding, the one that wins over it, and strokes and a contex
 | `:tie` | Loses somewhere to an equally specific one, only because that was added later |
 | `:prefix` | Has to wait, because a longer one begins with its strokes |
 
+If each panel has a flag for its focus, tell the audit that at most one of those is ever on. Otherwise two panels that bind the same key tie, in a context that you never have.
+
+```stet
+const editor: Context = 1 << 1
+const terminal: Context = 1 << 2
+const explorer: Context = 1 << 3
+
+for conflict in keymap.audit(focus: editor | terminal | explorer) { Console.print("{conflict}") }
+```
+Any of the 64 flags can be a focus flag. The audit then looks only at the *possible* contexts, which have one of them on or none. Matching and a load's warnings take no notice of them.
+- A tie or a wait is listed if any possible context shows it.
+- A binding is hidden if it wins in none of them, as `F2 when editor` is beside `F2 when editor !terminal`. A plain audit doesn't list that one.
+- A binding that requires two focus flags isn't listed at all, though it can never run.
+
 ## Users' shortcuts
 Name your commands and flags, and then load a user's text over your defaults. For this and for `remove`, your commands have to be comparable with `==`.
 
@@ -99,6 +113,8 @@ Keep a user's changes in a text of their own, and load it over the defaults. The
 ## Speed
 With 500 bindings, bench/main.stet took 4 ns for a stroke of plain text, 26 ns for a shortcut, 110 ns for a stroke of a sequence when about 125 begin alike, and 3 ms for the audit. With 5,000, the audit took about a second. Adding a binding that begins with `*` is slower than adding any other, and takes milliseconds if it also ignores every modifier. The audit is exact, so its time has no useful bound. Dozens of panels that each bind the same key take tens of milliseconds, but conditions that are built as a logic puzzle can take far longer.
 
+In test/audit_time.stet, auditing 500 bindings with 32 focus flags took 5 ms with 80 keys, 20 ms with 16, and 0.2 s with 3. With just one key it took half a second.
+
 In test/load_time.stet, loading 500 rules over 500 defaults took 7 ms with 80 keys, and 40 ms with 10. Warnings are found by the audit's search, once for each old and new binding that overlap, so with all of them on one key it took half a second. A load or a removal builds the keymap afresh, so remove many bindings in one call where you can.
 
 ## What's proved
@@ -123,11 +139,13 @@ In test/load_time.stet, loading 500 rules over 500 defaults took 7 ms with 80 ke
 - A new binding and an old one with another command are warned of, on the new one's line, exactly if the old one wins some input that the new one matches. The warning gives such an input, and typing it runs the old one's command, at once or at the timeout (proved.stet).
 - The rules `unbind *` and then a `bind` for each of some bindings leave just those, over any keymap (proved.stet).
 
-**The audit,** for any keymap
+**The audit,** for any keymap and any focus flags. Without those, every context is possible.
+- No conflict's context has two focus flags on.
 - In each conflict, the winner wins the given strokes in the given context, and the other binding loses, ties or waits there as the kind says.
 - Typing those strokes into a new `Matcher`, one by one, runs the winner for all of them, at once or at the timeout, and nothing before it (proved.stet).
-- A binding is listed as hidden exactly if it wins no strokes in any context.
-- For every other binding, each tie and each wait is listed, if on some input the later or longer binding really wins.
+- A binding is listed as hidden exactly if it wins no strokes in any possible context, and doesn't itself require two focus flags.
+- For every other binding, each tie and each wait is listed, if on some input in a possible context the later or longer binding really wins.
+- Focus flags never take a binding off the list if one of its conflicts can happen in a possible context (proved.stet).
 - Conflicts are in the order of their bindings, and no pair is listed twice.
 - The audit ends and doesn't panic. That doesn't limit its time, and it assumes enough stack for the search, which recurses once for each of an input's 128 bits at most.
 
@@ -142,6 +160,7 @@ The proofs about a keymap are checked here for two types of command, Int and the
 - That warnings are in order, and that none is listed twice.
 - That a changed keymap's audit shows its conflicts with the same inputs as a new one's.
 - That a hidden binding is listed just once.
-- That the audit of an ordinary keymap with many panels ends in good time, and that 500 rules load in under a second.
+- That an audit with one focus flag equals a plain one, and that with more, a conflict keeps its strokes and context if that's possible.
+- That the audit of an ordinary keymap with many panels ends in good time, that 500 bindings over 32 panels are audited in under a second, and that 500 rules load in under a second.
 
 The tests also compare matching, loading and the audit with a plain model that uses no masks, on keymaps of up to 60 bindings for the last two.
