@@ -6,7 +6,13 @@ part proofs/focus
 import ./search { Input, find_input, is_longest }
 import ./trigger { Condition, Context, Trigger }
 
-pub fn is_possible(context: Context, focus: Context) -> Bool { (context & focus).count_ones() <= 1 }
+pub fn is_possible(context: Context, focus: Context) -> Bool {
+  // No focus flag is on but the lowest of those that are.
+  spec focused = context & focus
+  claim result == ((focused & (focused -% 1)) == 0)
+
+  (context & focus).count_ones() <= 1
+}
 
 // Does what `find_input` does, among the possible contexts. If that one's answer is possible, this
 // one's is the same.
