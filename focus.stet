@@ -52,6 +52,9 @@ pub fn find_possible_input(wanted: [Trigger], unwanted: [Trigger], focus: Contex
     if (focus & flag) == 0 { continue }
     alone = Trigger { pattern: wanted[0].pattern, condition: Condition { off: focus & ~flag } }
     proof alone_turns_flags_off(wanted, unwanted, alone)
+
+    // So this search covers every context of this panel.
+    proof other_panels_are_off(focus, index, alone.condition.off)
     if find_input(wanted + [alone], unwanted) is some(input) { return input }
   }
 

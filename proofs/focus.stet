@@ -31,3 +31,12 @@ proof fn alone_turns_flags_off(wanted: [Trigger], unwanted: [Trigger], alone: Tr
     }
   }
 }
+
+proof fn other_panels_are_off(focus: Context, index: Int, others: Context) {
+  require focus != 0, 0 <= index < 64, others == (focus & ~(u64(1) <<% index))
+  claim every input: Input {
+    if is_possible(input.context, focus) and panel_of(input.context, focus) == index {
+      (input.context & others) == 0
+    }
+  }
+}
