@@ -118,38 +118,46 @@ In test/audit_time.stet, auditing 500 bindings with 32 focus flags took 5 ms wit
 In test/load_time.stet, loading 500 rules over 500 defaults took 7 ms with 80 keys, and 40 ms with 10. Warnings are found by the audit's search, once for each old and new binding that overlap, so with all of them on one key it took half a second. A load or a removal builds the keymap afresh, so remove many bindings in one call where you can.
 
 ## What's proved
+An *input* is some strokes and a context, and a binding *wins* an input if it's the best match for it. The proofs stop in three places:
+- **Text.** They begin with the patterns and rules that were read from a text. That it's read rightly, or accepted at all, is only tested.
+- **Time.** The audit and a load always end, but nothing limits how long they take.
+- **A context that changes.** A held stroke is judged by the context of the call that resolves it, which may not be the one that it was pressed in. The audit and the warnings assume that the context stays the same throughout a sequence.
+
 **Matching**
-- Every stroke is consumed by one command or handed back, in order, in a session of any length (proved.stet).
-- A pattern's masks match just the strokes that its steps describe.
-- A command that runs is that of a binding whose strokes and condition match. No binding that matches the same strokes is more specific, or as specific and added later, and none matches more of the held strokes. "More specific" is the order given above, counted from a binding's steps and flags (`Trigger.rank`).
-- A binding never takes an input from a special case of itself, whichever was added first. A special case is one that matches some of its inputs, and no others (proved.stet).
-- A stroke is handed back only if no binding matches the held strokes or a front part of them.
+- No stroke is lost, doubled or reordered, in a session of any length. Each is consumed by one command, handed back, or still held (proved.stet).
+- A pattern matches just the strokes that its `Step`s describe.
+- A command runs only if its binding's strokes and condition match.
+- The binding that runs is the best match. None matches more of the held strokes, and none that matches the same strokes is more specific, or as specific and added later.
+- A binding never takes an input from a special case of itself, whichever was added first. A special case matches only some of the general binding's inputs, and nothing else (proved.stet).
+- A stroke is handed back only if no binding matches the held strokes, or the first few of them.
 - `next` waits exactly when the held strokes begin a longer binding whose condition holds.
-- `push`, `next` and `flush` never allocate, and never panic, apart from the check below.
+- `push`, `next` and `flush` never allocate, and never panic unless you push while four strokes are held.
 
 **Adding a binding**
 - `add` appends its binding, and leaves the others as they were.
-- `bind` does the same with the pattern that `Pattern.parse` reads, and with your condition and command. If the text is refused, it fails with the parser's error and changes nothing. No text makes it panic. That the parser reads the text rightly is only tested.
+- `bind` does the same for a pattern that's given as text. If the text is refused, it fails with the parser's error and changes nothing. No text makes it panic.
 
 **Removing and loading**
-- `remove` leaves just the bindings that `Selector.selects` doesn't choose, in order, and returns how many went. Patterns that match the same strokes are equal, so no spelling is missed (proved.stet).
-- If the parser refuses a text, `load` fails with its errors and changes nothing. Otherwise the bindings are those that its rules leave, applied in order. No text makes a load panic or go on forever, given stack for the audit's search.
-- The proofs about matching and the audit hold for a changed keymap too, and after a load, each input has the same winner as in a new keymap with those bindings (proved.stet).
-- An `unbind` is warned of exactly if it selected nothing at its turn.
-- A new binding and an old one with another command are warned of, on the new one's line, exactly if the old one wins some input that the new one matches. The warning gives such an input, and typing it runs the old one's command, at once or at the timeout (proved.stet).
-- The rules `unbind *` and then a `bind` for each of some bindings leave just those, over any keymap (proved.stet).
+- `remove` takes out just the selected bindings, keeps the rest in order, and returns how many went. Which ones a `Selector` or an `unbind` selects is only tested.
+- Two patterns that match the same strokes are equal, however they were built (proved.stet).
+- A text applies whole or not at all. If it's refused, `load` fails with its errors and changes nothing, and otherwise its rules are applied in order. No text makes a load panic.
+- The proofs about matching and the audit hold for a changed keymap too. After a load, each input has the same winner as in a new keymap with those bindings (proved.stet).
+- An `unbind` is warned of exactly if it removed nothing.
+- A new binding is warned of, on its line, exactly if an old one with another command wins one of its inputs. There's a warning for each such pair. An old binding is one from before the load.
+- Typing such a warning's strokes in its context runs the old command, at once or at the timeout (proved.stet). That context may have two focus flags on.
+- `unbind *` followed by `bind` rules, as in a saved text, leaves just those rules' bindings, over any keymap (proved.stet).
 
-**The audit,** for any keymap and any focus flags. Without those, every context is possible.
-- No conflict's context has two focus flags on.
+**The audit,** for any keymap and any focus flags. A context is *possible* if it has at most one focus flag on.
+- Every conflict's context is possible.
 - In each conflict, the winner wins the given strokes in the given context, and the other binding loses, ties or waits there as the kind says.
 - Typing those strokes into a new `Matcher`, one by one, runs the winner for all of them, at once or at the timeout, and nothing before it (proved.stet).
 - A binding is listed as hidden exactly if it wins no strokes in any possible context, and doesn't itself require two focus flags.
-- For every other binding, each tie and each wait is listed, if on some input in a possible context the later or longer binding really wins.
-- Focus flags never take a binding off the list if one of its conflicts can happen in a possible context (proved.stet).
+- If a binding can run, each of its ties and waits is listed, as long as the other binding really wins there in some possible context.
+- A binding that a plain audit lists is still listed with focus flags, if one of its conflicts can happen in a possible context (proved.stet).
 - Conflicts are in the order of their bindings, and no pair is listed twice.
-- The audit ends and doesn't panic. That doesn't limit its time, and it assumes enough stack for the search, which recurses once for each of an input's 128 bits at most.
+- The audit doesn't panic.
 
-The proofs about a keymap are checked here for two types of command, Int and the demo's, and those in proved.stet just for Int. None covers running out of memory.
+The proofs about a keymap are checked here for two types of command, Int and the demo's, and those marked proved.stet just for Int. None covers running out of memory, or out of stack in the audit or a load, which recurse about 128 calls deep at most.
 
 **Checked on every call.** `push` panics if four strokes are already held, which can't happen if you call `next` until `:wait` or `:idle` after each push. A `Key`, `Step`, `Condition` or `ContextFlag` is checked where it's made, and so is the room or the index for a `Pattern`'s or a `Sequence`'s `then` and `at`.
 
@@ -161,6 +169,6 @@ The proofs about a keymap are checked here for two types of command, Int and the
 - That a changed keymap's audit shows its conflicts with the same inputs as a new one's.
 - That a hidden binding is listed just once.
 - That an audit with one focus flag equals a plain one, and that with more, a conflict keeps its strokes and context if that's possible.
-- That the audit of an ordinary keymap with many panels ends in good time, that 500 bindings over 32 panels are audited in under a second, and that 500 rules load in under a second.
+- Speed, on sample keymaps: that 500 bindings over 32 panels are audited in under a second, and that 500 rules load in under a second. Some keymaps of that size take minutes to audit (see REVIEWS.md).
 
-The tests also compare matching, loading and the audit with a plain model that uses no masks, on keymaps of up to 60 bindings for the last two.
+The tests also compare matching, loading and the audit with a plain model that uses no masks. For loading and the audit, they use keymaps of up to 60 bindings.
