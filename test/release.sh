@@ -24,7 +24,17 @@ release() {
   echo "releasing $1"
   sed 's|^import shortcuts|import my/shortcuts|' >src/main.stet
   quietly check --fix
-  quietly release
+
+  # A caller has neither this machine's cache nor proofs/found/.
+  quietly release --fresh
+
+  # These callers have no claims. If a release had to prove the package's again, whether it passed
+  # would depend on the caller's type of command, and on how long the prover searched.
+  if grep -E '^Proved +[0-9]+ claim' "$work/log"; then
+    echo "a caller's release shouldn't have to prove any of the package's claims"
+    exit 1
+  fi
+
   out/main >"$work/released"
   nice stet run >"$work/run"
   diff "$work/run" "$work/released"
