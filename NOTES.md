@@ -18,6 +18,7 @@
 11. I'm warned of every binding from before the load that takes my new shortcut for another command, and each such warning really happens.
 12. With no focus flags, or just one, the audit gives exactly what a plain audit gives.
 13. Giving focus flags never changes what a keystroke does.
+14. A program that uses the package as the README shows can be released.
 
 ## Other rules
 - A match is more specific if it has more strokes, then more named keys (not `*`), then more context flags, and then stricter modifiers. So `Shift?+Left` with a selection beats a plain `Left`, and a global `Ctrl+S` beats a terminal's `Ctrl+*`.

@@ -157,11 +157,14 @@ An *input* is some strokes and a context, and a binding *wins* an input if it's 
 - Conflicts are in the order of their bindings, and no pair is listed twice.
 - The audit doesn't panic.
 
-The proofs about a keymap are checked here for two types of command, Int and the demo's, and those marked proved.stet just for Int. None covers running out of memory, or out of stack in the audit or a load, which recurse about 128 calls deep at most.
+The proofs about a keymap are checked here for three types of command: Int, the demo's variant and a record. Those marked proved.stet are just for Int, as is the rule there that no index, sum or contract inside the package can fail. None covers running out of memory, or out of stack in the audit or a load, which recurse about 128 calls deep at most.
+
+**Your release assumes all of this,** including that the package doesn't panic, since it's proved only here. `stet release` doesn't prove it again for your type of command. It keeps a test at run time for each index or contract that needs those proofs, and reports them as places where the package can panic.
 
 **Checked on every call.** `push` panics if four strokes are already held, which can't happen if you call `next` until `:wait` or `:idle` after each push. A `Key`, `Step`, `Condition` or `ContextFlag` is checked where it's made, and so is the room or the index for a `Pattern`'s or a `Sequence`'s `then` and `at`.
 
 **Only tested**
+- That a program that adds the package can be released. test/release.sh releases the example above, the demo and the programs in callers/ from a new project.
 - Reading patterns from text, and printing patterns, errors and conflicts. Each name of a key or a modifier is compared with its HID code, in tables that were written by hand.
 - Which names are refused, reading a text as rules or errors, which bindings a `Selector` chooses, and printing warnings.
 - That `save` writes the rules above and that they read back, so the whole round trip is only tested.

@@ -77,12 +77,11 @@ pub fn conflicts_in<Command: Plain>(keymap: Keymap<Command>, focus: Context) -> 
     // A binding that requires two focus flags matches nothing, so it has nothing to lose.
     if not is_possible(own.condition.on, focus) { continue }
 
-    rivals = betters(triggers, binding)
-    winning = find_possible_input([own], rivals, focus)
+    winning = find_possible_input([own], betters(triggers, binding), focus)
     found: List<Conflict> = if winning is none {
       [hidden_conflict(keymap, binding, focus)]
     } else {
-      ambiguities(triggers, binding, rivals, focus)
+      ambiguities(triggers, binding, focus)
     }
 
     conflicts.append(found)
@@ -97,11 +96,10 @@ fn hidden_conflict<Command: Plain>(
   binding: Size,
   focus: Context,
 ) -> Conflict {
-  proved require binding < keymap.bindings.size, not runs(keymap.triggers(), binding, focus)
-  proved require is_possible(keymap.bindings[binding].trigger.condition.on, focus)
-  claim result.kind == :hidden
-    and result.binding == binding
-    and is_real(keymap.triggers(), result, focus)
+  require binding < keymap.bindings.size
+  require is_possible(keymap.bindings[binding].trigger.condition.on, focus)
+  claim result.kind == :hidden and result.binding == binding
+  claim runs(keymap.triggers(), binding, focus) or is_real(keymap.triggers(), result, focus)
 
   own = keymap.bindings[binding].trigger
   proof something_matches(own)
@@ -113,28 +111,16 @@ fn hidden_conflict<Command: Plain>(
 }
 
 // Lists the ties that a binding loses and the longer bindings that it waits for.
-fn ambiguities(
-  triggers: [Trigger],
-  binding: Size,
-  rivals: [Trigger],
-  focus: Context,
-) -> List<Conflict> {
-  proved require binding < triggers.size,
-    are_betters(rivals, triggers, binding),
-    runs(triggers, binding, focus)
-  claim every conflict in result {
-    conflict.binding == binding and is_real(triggers, conflict, focus)
-  }
-
+fn ambiguities(triggers: [Trigger], binding: Size, focus: Context) -> List<Conflict> {
+  require binding < triggers.size
+  claim every conflict in result { is_ambiguity_of(triggers, binding, conflict, focus) }
   claim lists_ambiguities(result, triggers, binding, triggers.size, focus) and is_in_order(result)
 
   own = triggers[binding]
   var conflicts = List<Conflict>()
   for winner, other in triggers {
     invariant every conflict in conflicts {
-      conflict.binding == binding
-        and conflict.winner < winner
-        and is_real(triggers, conflict, focus)
+      conflict.winner < winner and is_ambiguity_of(triggers, binding, conflict, focus)
     }
 
     // No tie with an earlier winner has been missed, and no wait for one.
@@ -143,7 +129,7 @@ fn ambiguities(
     proof conflicts_overlap(triggers, binding, winner, focus)
     if may_overlap(own, other)
         and is_possible(own.condition.on | other.condition.on, focus)
-        and ambiguity(triggers, binding, rivals, winner, focus) is some(conflict) {
+        and ambiguity(triggers, binding, winner, focus) is some(conflict) {
       conflicts.push(conflict)
     }
   }
@@ -151,17 +137,10 @@ fn ambiguities(
   conflicts
 }
 
-fn ambiguity(
-  triggers: [Trigger],
-  binding: Size,
-  rivals: [Trigger],
-  winner: Size,
-  focus: Context,
-) -> Conflict? {
-  proved require binding < triggers.size, winner < triggers.size
-  proved require are_betters(rivals, triggers, binding), runs(triggers, binding, focus)
+fn ambiguity(triggers: [Trigger], binding: Size, winner: Size, focus: Context) -> Conflict? {
+  require binding < triggers.size, winner < triggers.size
   claim if result is some(found) {
-    found.binding == binding and found.winner == winner and is_real(triggers, found, focus)
+    found.winner == winner and is_ambiguity_of(triggers, binding, found, focus)
   }
 
   claim every conflict: Conflict {
@@ -175,6 +154,7 @@ fn ambiguity(
   own = triggers[binding]
   other = triggers[winner]
   if other.pattern.size > own.pattern.size {
+    rivals = betters(triggers, binding)
     var unwanted = betters(triggers, winner)
     spec winners_rivals = unwanted
     unwanted.extend(rivals)

@@ -17,8 +17,8 @@ pub fn is_possible(context: Context, focus: Context) -> Bool {
 // Does what `find_input` does, among the possible contexts. If that one's answer is possible, this
 // one's is the same.
 pub fn find_possible_input(wanted: [Trigger], unwanted: [Trigger], focus: Context) -> Input? {
-  proved require not wanted.is_empty()
-  proved require every other in unwanted {
+  require not wanted.is_empty()
+  require every other in unwanted {
     any trigger in wanted { other.pattern.size <= trigger.pattern.size }
   }
 

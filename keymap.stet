@@ -214,7 +214,7 @@ pub fn Keymap.audit(self, focus: Context = 0) -> List<Conflict> {
 // far as both go. Longer bindings rank first, so this one pass finds a binding to wait for, or else
 // one for all of the strokes, or else one for the most of them.
 internal fn Keymap.best(self, strokes: Sequence, context: Context, longest: StrokeCount) -> Size? {
-  proved require longest == 0 or not strokes.is_empty()
+  require longest == 0 or not strokes.is_empty()
   claim if result is some(position) {
     position < @bindings.size
       and is_candidate(@bindings[position].trigger, strokes, context, longest)

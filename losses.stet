@@ -37,10 +37,17 @@ fn losses_to<Command: Plain + Equal>(
   winner: Size,
   first_new: Size,
 ) -> List<Loss> {
-  proved require triggers == keymap.triggers(), winner < first_new <= triggers.size
-  claim every loss in result { loss.is_real_in(keymap, first_new) }
+  require winner < first_new <= triggers.size, triggers.size == keymap.bindings.size
+
+  spec is_copy = triggers == keymap.triggers()
+  claim every loss in result {
+    if is_copy { loss.is_real_in(keymap, first_new) }
+  }
+
   claim every loss: Loss {
-    if loss.winner == winner and loss.is_real_in(keymap, first_new) { lists_pair(result, loss) }
+    if is_copy and loss.winner == winner and loss.is_real_in(keymap, first_new) {
+      lists_pair(result, loss)
+    }
   } by {
     real_loss_may_lose(keymap, first_new, loss)
   }
@@ -53,14 +60,25 @@ fn losses_to<Command: Plain + Equal>(
 
   rivals = betters(triggers, winner)
   for binding in first_new..triggers.size {
-    invariant every loss in losses { loss.is_real_in(keymap, first_new) }
+    invariant every loss in losses {
+      if is_copy { loss.is_real_in(keymap, first_new) }
+    }
+
     invariant every loss: Loss {
-      if loss.winner == winner and loss.binding < binding and loss.is_real_in(keymap, first_new) {
+      if is_copy
+          and loss.winner == winner
+          and loss.binding < binding
+          and loss.is_real_in(keymap, first_new) {
         lists_pair(losses, loss)
       }
     }
 
-    proof loss_is_separation(keymap, first_new, binding, winner, rivals)
+    proof {
+      if is_copy {
+        loss_is_separation(keymap, first_new, binding, winner, rivals)
+      }
+    }
+
     own = triggers[binding]
     is_other_command = keymap.bindings[binding].command != keymap.bindings[winner].command
     if is_other_command

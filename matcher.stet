@@ -73,7 +73,7 @@ fn Matcher.resolve<Command: Plain>(
   context: Context,
   longest: StrokeCount,
 ) -> Outcome<Command> {
-  proved require longest == max_strokes or longest == @held.size()
+  require longest == max_strokes or longest == @held.size()
   claim (old @held).list() == result.strokes() + @held.list()
   claim if result is :wait | :idle { @held == old @held } else { @held.size() < (old @held).size() }
   claim (result is :wait) == (longest == max_strokes and begins_longer(keymap, old @held, context))

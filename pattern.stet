@@ -88,7 +88,7 @@ pub fn Pattern.at(self, index: Int) -> Step {
 }
 
 internal fn unpack(value: u16, mask: u16, either: u16) -> Step {
-  proved require (value & ~mask) == 0
+  require (value & ~mask) == 0
 
   left = u8(either >> 8) & 0x0f
   pairs = left | (left << 4)

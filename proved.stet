@@ -1,5 +1,6 @@
 // Laws about several calls. This file is only here for its proofs, and users can't import it.
 
+// This covers the whole package, since shortcuts.stet is imported.
 must only panic explicitly
 
 // If this file doesn't import shortcuts.stet, `stet prove` lists the steps of Keymap.add as not

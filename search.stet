@@ -46,7 +46,7 @@ pub spec fn Input.separates(self, wanted: [Trigger], unwanted: [Trigger]) -> Boo
 // Returns an input that all of `wanted` match and none of `unwanted` does. It has as many strokes
 // as the longest wanted trigger, and a shorter trigger is matched against the first of them.
 pub fn find_input(wanted: [Trigger], unwanted: [Trigger]) -> Input? {
-  proved require every other in unwanted {
+  require every other in unwanted {
     any trigger in wanted { other.pattern.size <= trigger.pattern.size }
   }
 

@@ -4,9 +4,10 @@
 // `Keymap.audit` lists the bindings that are hidden or ambiguous. With Names for the commands and
 // the flags, `Keymap.load` and `Keymap.save` let users change their shortcuts in a text.
 
-pub module
+// The `must` line that has every guard proved is in proved.stet. If it were here, each caller's
+// release would have to prove them again. The same goes for a `proved require` in code that runs.
 
-must only panic explicitly
+pub module
 
 import ./audit
 import ./keymap

@@ -241,11 +241,11 @@ proof fn winner_hides<Command: Plain>(
   input: Input,
   focus: Context,
 ) {
-  require binding < keymap.bindings.size, not runs(keymap.triggers(), binding, focus)
-  require is_possible(input.context, focus)
+  require binding < keymap.bindings.size, is_possible(input.context, focus)
   require keymap.bindings[binding].trigger.matches(input.strokes, input.context),
     keymap.wins(winner, input.strokes, input.context)
-  claim is_shown(keymap.triggers(), conflict_at(input, :hidden, binding, winner))
+  claim runs(keymap.triggers(), binding, focus)
+    or is_shown(keymap.triggers(), conflict_at(input, :hidden, binding, winner))
 
   wins_whole_input(keymap, winner, input)
   whole_input_matches(keymap.bindings[binding].trigger, input)

@@ -6,6 +6,9 @@ package=$PWD
 work=$(mktemp -d)
 trap 'rm -rf "$work"' EXIT
 
+# A caller has none of the results that this machine has saved from proving the package.
+export STET_CACHE="$work/cache"
+
 # Runs stet, and shows what it said only if it fails. It gives way to the scripts that are timed.
 quietly() {
   nice stet "$@" >"$work/log" 2>&1 || { cat "$work/log"; exit 1; }
@@ -24,9 +27,7 @@ release() {
   echo "releasing $1"
   sed 's|^import shortcuts|import my/shortcuts|' >src/main.stet
   quietly check --fix
-
-  # A caller has neither this machine's cache nor proofs/found/.
-  quietly release --fresh
+  quietly release
 
   # These callers have no claims. If a release had to prove the package's again, whether it passed
   # would depend on the caller's type of command, and on how long the prover searched.
@@ -43,6 +44,6 @@ release() {
 awk '/^```/ { fences += 1; next } fences == 1' "$package/README.md" | release "README.md's example"
 printf 'run comment\nhand back LCtrl+K\nrun cut\n' | diff - "$work/released"
 
-for caller in "$package/demo/main.stet" "$package"/test/callers/*.stet; do
+for caller in "$package/demo/main.stet" "$package"/callers/*.stet; do
   release "${caller#"$package"/}" <"$caller"
 done
