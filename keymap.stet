@@ -115,6 +115,11 @@ pub fn Keymap.remove<Command: Plain + Equal>(edit self, selector: Selector<Comma
   claim identical(@bindings, (old @bindings).filter(binding => not selector.selects(binding)))
   claim result == (old @bindings).size - @bindings.size
 
+  // No other command loses a binding.
+  claim every binding in old @bindings {
+    selector.command == binding.command or @bindings.has(binding)
+  }
+
   kept = @bindings.filter(binding => not selector.selects(binding))
   removed = @bindings.size - kept.size
   if removed > 0 { self = Keymap.of(kept) }
