@@ -19,6 +19,7 @@
 12. With no focus flags, or just one, the audit gives exactly what a plain audit gives.
 13. Giving focus flags never changes what a keystroke does.
 14. A program that uses the package as the README shows can be released.
+15. A removal never takes a binding of a command that I didn't name, unless I asked for any command.
 
 ## Other rules
 - A match is more specific if it has more strokes, then more named keys (not `*`), then more context flags, and then stricter modifiers. So `Shift?+Left` with a selection beats a plain `Left`, and a global `Ctrl+S` beats a terminal's `Ctrl+*`.
@@ -33,7 +34,7 @@
 - `Conflict.happens_in` tries only the conflict's own input. So for `:hidden` it says that the binding loses there, and only the audit says that it can never run.
 - Names in a pattern may be in any case. `Control`, `Option`, `Cmd`, `Super`, `Win`, `Return`, `Esc` and `Del` are read too, but never printed.
 - A pattern that names a modifier key twice in one stroke is refused, and a `Condition` with a flag both on and off panics where it's made.
-- A removal takes every binding with the given command, a pattern that means the same, and exactly the given condition. A part that's left out matches any. The rest keep their order, and positions close up.
+- A removal takes every binding with the given command, a pattern that means the same, and exactly the given condition. A pattern or a condition that's left out matches any. The rest keep their order, and positions close up.
 - A name is case-sensitive, begins with an ASCII letter, and goes on with those, digits, `_`, `.` or `-`. It stands for one command or one flag, which has no other. Giving the same name to the same thing again changes nothing, and a command and a flag may share a name.
 - `bind`, `unbind` and `when` are in lower case, and can also be names. A rule's second word is always its command, and the first `when` after that ends its pattern.
 - Only spaces and tabs separate a rule's words, so a form feed or a lone CR is part of a word. A byte order mark at the start of a text is ignored.

@@ -48,7 +48,18 @@ Keys are named as on a US keyboard (see keys.stet), or by a code such as `0x87`.
 
 The most specific match wins. That's the one with more strokes, then more named keys, then more context flags, and then stricter modifiers. A tie goes to the binding that was added last.
 
-`keymap.remove(Selector { command: :cut })` removes bindings, and returns how many went. A `Selector` can also give a `pattern` and a `condition`, which have to be exactly the binding's, and its `command` may be none, for any. The rest keep their order, and their positions close up.
+`keymap.remove(Selector { command: :cut })` removes bindings, and returns how many went. A `Selector` can also give a `pattern` and a `condition`, which have to be exactly the binding's. The rest keep their order, and their positions close up.
+
+A `Selector` is always for one command, so if you look that up by name, you have to say what happens when the name is unknown. To remove for any command, ask for that outright:
+
+```stet
+command = names.command(name) else return  // `Selector { command: names.command(name) }` doesn't compile.
+_ = keymap.remove(Selector { command })
+
+// This takes the place of `Selector { command: none, pattern: … }`.
+_ = keymap.remove_any_command(pattern: Pattern.parse("Ctrl+X"))
+```
+`remove_any_command` can take a `condition` too, and with no arguments it removes every binding.
 
 ## Matching
 Push each stroke, and call `next` until it says `:wait` or `:idle`. Pass the context as it is at each call, since a command may have changed it.
@@ -138,7 +149,9 @@ An *input* is some strokes and a context, and a binding *wins* an input if it's 
 - `bind` does the same for a pattern that's given as text. If the text is refused, it fails with the parser's error and changes nothing. No text makes it panic.
 
 **Removing and loading**
-- `remove` takes out just the selected bindings, keeps the rest in order, and returns how many went. Which ones a `Selector` or an `unbind` selects is only tested.
+- `remove` takes out just the selected bindings, keeps the rest in order, and returns how many went. It never takes a binding of another command than the `Selector`'s. Which of that command's it selects, and which bindings an `unbind` does, is only tested.
+- `remove_any_command` does the same for just the bindings that have the given pattern and condition.
+- A line's `unbind` is read as being for any command only if its command is `*`, and otherwise for the one with that name.
 - Two patterns that match the same strokes are equal, however they were built (proved.stet).
 - A text applies whole or not at all. If it's refused, `load` fails with its errors and changes nothing, and otherwise its rules are applied in order. No text makes a load panic.
 - The proofs about matching and the audit hold for a changed keymap too. After a load, each input has the same winner as in a new keymap with those bindings (proved.stet).

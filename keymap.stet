@@ -15,16 +15,34 @@ import ./trigger { Condition, Context, Trigger, specificity_follows_rank }
 
 pub data Binding<Command: Plain> { trigger: Trigger, command: Command }
 
-// Chooses the bindings that have exactly these parts. A part that's none stands for any.
+// Chooses those of a command's bindings that have exactly this pattern and this condition. Either
+// may be none, for any. The command can't be, since none is what an unknown name gives.
 pub data Selector<Command: Plain> {
-  command: Command?,
+  command: Command,
+  pattern: Pattern? = none,
+  condition: Condition? = none,
+}
+
+pub fn Selector.selects<Command: Plain + Equal>(self, binding: Binding<Command>) -> Bool {
+  @removal().selects(binding)
+}
+
+fn Selector.removal(self) -> Removal<Command> {
+  Removal { commands: :only(@command), pattern: @pattern, condition: @condition }
+}
+
+pub type Commands<Command: Plain> = any_command | only(Command)
+
+// Like a Selector, but it may be for any command, as an `unbind` rule may.
+pub data Removal<Command: Plain> {
+  commands: Commands<Command>,
   pattern: Pattern? = none,
   condition: Condition? = none,
 }
 
 // Patterns that match the same strokes have the same masks, so `==` ignores how they were spelled.
-pub fn Selector.selects<Command: Plain + Equal>(self, binding: Binding<Command>) -> Bool {
-  if @command is some(command) and command != binding.command { return false }
+pub fn Removal.selects<Command: Plain + Equal>(self, binding: Binding<Command>) -> Bool {
+  if @commands is :only(command) and command != binding.command { return false }
   if @pattern is some(pattern) and pattern != binding.trigger.pattern { return false }
   @condition is none or @condition == binding.trigger.condition
 }
@@ -120,7 +138,31 @@ pub fn Keymap.remove<Command: Plain + Equal>(edit self, selector: Selector<Comma
     selector.command == binding.command or @bindings.has(binding)
   }
 
-  kept = @bindings.filter(binding => not selector.selects(binding))
+  @apply(selector.removal())
+}
+
+// Does what `remove` does, whatever a binding's command is. With no arguments, it removes them all.
+pub fn Keymap.remove_any_command<Command: Plain + Equal>(
+  edit self,
+  pattern: Pattern? = none,
+  condition: Condition? = none,
+) -> Size {
+  claim never panics
+  claim identical(@bindings, (old @bindings).filter(binding => {
+    (pattern is not none and pattern != binding.trigger.pattern)
+      or (condition is not none and condition != binding.trigger.condition)
+  }))
+
+  claim result == (old @bindings).size - @bindings.size
+
+  @apply(Removal { commands: :any_command, pattern, condition })
+}
+
+fn Keymap.apply<Command: Plain + Equal>(edit self, removal: Removal<Command>) -> Size {
+  claim identical(@bindings, (old @bindings).filter(binding => not removal.selects(binding)))
+  claim result == (old @bindings).size - @bindings.size
+
+  kept = @bindings.filter(binding => not removal.selects(binding))
   removed = @bindings.size - kept.size
   if removed > 0 { self = Keymap.of(kept) }
   removed

@@ -80,16 +80,10 @@ fn keymap_to_remove_from() -> Keymap<Int> {
 
 test "a removal takes the bindings that have exactly the given parts, and counts them" {
   (selector, left) = each<(Selector<Int>, List<Int>)>(
-    (Selector { command: none }, []),
     (Selector { command: 7 }, [1]),
     (Selector { command: 9 }, [0, 1, 2, 3]),
-    (Selector { command: none, pattern: Pattern.parse("control+x") }, [2]),
     (Selector { command: 7, pattern: Pattern.parse("Ctrl+X") }, [1, 2]),
     (Selector { command: 7, pattern: Pattern.parse("Ctrl+0x1b RCtrl?+LCtrl?+C") }, [0, 1, 3]),
-    (Selector { command: none, pattern: Pattern.parse("LCtrl+X") }, [0, 1, 2, 3]),
-    (Selector { command: none, pattern: Pattern.parse("Ctrl+*") }, [0, 1, 2, 3]),
-    (Selector { command: none, condition: Condition {} }, [1, 2]),
-    (Selector { command: none, condition: Condition { on: selection } }, [0, 2, 3]),
     (Selector { command: 7, condition: Condition { on: selection } }, [0, 1, 2, 3]),
   )
 
@@ -97,6 +91,31 @@ test "a removal takes the bindings that have exactly the given parts, and counts
   var keymap = keymap_to_remove_from()
   expect keymap.remove(selector) == before.size - left.size
   expect keymap.bindings == left.map(position => before[position])
+}
+
+test "a removal for any command goes by the pattern and the condition alone" {
+  (pattern, condition, left) = each<(Pattern?, Condition?, List<Int>)>(
+    (none, none, []),
+    (Pattern.parse("control+x"), none, [2]),
+    (Pattern.parse("LCtrl+X"), none, [0, 1, 2, 3]),
+    (Pattern.parse("Ctrl+*"), none, [0, 1, 2, 3]),
+    (none, Condition {}, [1, 2]),
+    (none, Condition { on: selection }, [0, 2, 3]),
+    (Pattern.parse("Ctrl+X"), Condition {}, [1, 2]),
+  )
+
+  before = keymap_to_remove_from().bindings
+  var keymap = keymap_to_remove_from()
+  expect keymap.remove_any_command(pattern, condition) == before.size - left.size
+  expect keymap.bindings == left.map(position => before[position])
+}
+
+test "removing for any command leaves the other patterns" {
+  var keymap = Keymap<Int>()
+  keymap.bind("Ctrl+S", 0)
+  keymap.bind("Ctrl+X", 1)
+  expect keymap.remove_any_command(pattern: Pattern.parse("Ctrl+X")) == 1
+  expect keymap.bindings.map(binding => "{binding.trigger.pattern}") == ["Ctrl+S"]
 }
 
 test "after a removal, the winner is the plain model's for the rest" (seed: Int) {
@@ -119,6 +138,6 @@ test "a command that is itself none isn't taken for any command" {
   var keymap = Keymap<Int?>()
   keymap.bind("A", none)
   keymap.bind("B", 1)
-  expect keymap.remove(Selector { command: some(none) }) == 1
+  expect keymap.remove(Selector { command: none }) == 1
   expect keymap.bindings.map(binding => binding.command) == [1]
 }

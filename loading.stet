@@ -3,7 +3,7 @@
 part proofs/loading
 
 import ./audit { Loss, losses_in }
-import ./keymap { Binding, Keymap, Selector }
+import ./keymap { Binding, Keymap, Removal }
 import ./names { Names }
 import ./rules { Rule }
 import ./trigger { Context }
@@ -99,9 +99,9 @@ fn Draft.apply<Command: Plain + Equal>(edit self, rule: Rule<Command>) -> Bool {
   before = (@kept.size, @added.size)
   match rule.action {
     :bind(binding) => @added.push(Addition { line: rule.line, binding })
-    :unbind(selector) => {
-      @kept.retain(binding => not selector.selects(binding))
-      @added.retain(addition => not selector.selects(addition.binding))
+    :unbind(removal) => {
+      @kept.retain(binding => not removal.selects(binding))
+      @added.retain(addition => not removal.selects(addition.binding))
     }
   }
 
@@ -117,7 +117,7 @@ pub spec fn after_rules<Command: Plain + Equal>(
   before = after_rules(bindings, rules[..rules.size - 1])
   match last.action {
     :bind(binding) => before + [binding]
-    :unbind(selector) => before.filter(binding => not selector.selects(binding))
+    :unbind(removal) => before.filter(binding => not removal.selects(binding))
   }
 }
 
@@ -170,8 +170,8 @@ spec fn removes_nothing<Command: Plain + Equal>(
 ) -> Bool {
   opaque
   rules.get(index) is some(rule)
-    and rule.action is :unbind(selector)
-    and every binding in after_rules(bindings, rules[..index]) { not selector.selects(binding) }
+    and rule.action is :unbind(removal)
+    and every binding in after_rules(bindings, rules[..index]) { not removal.selects(binding) }
 }
 
 // The bindings from before the load that no rule removes.
@@ -181,8 +181,8 @@ spec fn survivors<Command: Plain + Equal>(
 ) -> [Binding<Command>] {
   last = rules.last() else return bindings
   before = survivors(bindings, rules[..rules.size - 1])
-  :unbind(selector) = last.action else return before
-  before.filter(binding => not selector.selects(binding))
+  :unbind(removal) = last.action else return before
+  before.filter(binding => not removal.selects(binding))
 }
 
 // The bindings that the rules add and leave in place, with their lines.
@@ -191,6 +191,6 @@ spec fn additions<Command: Plain + Equal>(rules: [Rule<Command>]) -> [Addition<C
   before = additions(rules[..rules.size - 1])
   match last.action {
     :bind(binding) => before + [Addition { line: last.line, binding }]
-    :unbind(selector) => before.filter(addition => not selector.selects(addition.binding))
+    :unbind(removal) => before.filter(addition => not removal.selects(addition.binding))
   }
 }

@@ -4,14 +4,14 @@
 //     unbind COMMAND [PATTERN] [when FLAGS]
 
 import error
-import ./keymap { Binding, Selector }
+import ./keymap { Binding, Commands, Removal }
 import ./names { Names }
 import ./notation { ParseError, parse_step }
 import ./pattern { Pattern }
 import ./stroke { max_strokes }
 import ./trigger { Condition, Trigger }
 
-pub type Action<Command: Plain> = bind(Binding<Command>) | unbind(Selector<Command>)
+pub type Action<Command: Plain> = bind(Binding<Command>) | unbind(Removal<Command>)
 
 // Lines are numbered from 1.
 pub data Rule<Command: Plain> { line: Size, action: Action<Command> }
@@ -87,6 +87,14 @@ fn parse_action<Command: Plain + Equal>(
   words: [Str],
   names: Names<Command>,
 ) -> Action<Command> fails LineProblem {
+  // An `unbind` is for the command that it names, and for any only if it says `*`.
+  claim if succeeds and result is :unbind(removal) {
+    words.first() is some(word) and match removal.commands {
+      :only(named) => names.command(word) == some(named)
+      :any_command => word == "*"
+    }
+  }
+
   if verb != "bind" and verb != "unbind" { fail :unknown_verb(verb) }
   name = words.first() else fail :no_command
 
@@ -95,17 +103,26 @@ fn parse_action<Command: Plain + Equal>(
   strokes = if when is some(at) { words[1..at + 1] } else { words[1..] }
   flags: [Str]? = if when is some(at) { words[at + 2..] } else { none }
 
-  command = names.command(name)
   if verb == "unbind" {
-    if command is none and name != "*" { fail :unknown_command(name) }
+    commands: Commands<Command> = if name == "*" {
+      :any_command
+    } else {
+      :only(parse_command(name, names))
+    }
+
     pattern = parse_strokes(strokes)
-    return :unbind(Selector { command, pattern, condition: parse_flags(flags, names) })
+    return :unbind(Removal { commands, pattern, condition: parse_flags(flags, names) })
   }
 
-  known = command else fail :unknown_command(name)
+  command = parse_command(name, names)
   pattern = parse_strokes(strokes) else fail :no_pattern
   condition = parse_flags(flags, names) else Condition {}
-  :bind(Binding { trigger: Trigger { pattern, condition }, command: known })
+  :bind(Binding { trigger: Trigger { pattern, condition }, command })
+}
+
+fn parse_command<Command: Plain + Equal>(name: Str, names: Names<Command>) -> Command
+    fails LineProblem {
+  names.command(name) else fail :unknown_command(name)
 }
 
 // Returns none if there are no words.

@@ -1,4 +1,3 @@
-import ./keymap { Selector }
 import ./sample { Command, defaults, sample_names, terminal }
 import ./trigger { Condition }
 
@@ -58,7 +57,7 @@ test "a warning is printed with its line, with names or without" {
 test "a position that's gone is printed as a position" {
   var keymap = defaults()
   warnings = keymap.load("bind find Ctrl+K", sample_names())
-  expect keymap.remove(Selector { command: none }) == 6
+  expect keymap.remove_any_command() == 6
   expect warnings[0].describe(keymap, sample_names())
     == "line 1: binding 5 loses to binding 3: try LCtrl+K in context terminal"
 }

@@ -32,5 +32,6 @@ fn main() {
 
   selector = Selector { command: down }
   Console.print("{selector.selects(keymap.bindings[0])} {keymap.remove(selector)}")
+  Console.print("{keymap.remove_any_command(pattern: Pattern.parse("J J"))}")
   Console.print(keymap.save(names).trim_end())
 }
