@@ -1,12 +1,13 @@
 // Loads random texts, and compares what happens with a plain model that tries every input.
 
 import random { Rng }
+import ./audit { ConflictKind }
 import ./keymap { Binding, Keymap }
 import ./matcher { Matcher }
-import ./model { PlainTrigger, all_contexts, list_of, winner }
+import ./model { Flag, PlainTrigger, all_contexts, list_of, winner }
 import ./names { Names }
 import ./stroke { Stroke }
-import ./worlds { WideWorld, World }
+import ./worlds { WideWorld, World, numbered_keymap }
 
 const command_count = 3
 
@@ -170,4 +171,44 @@ test "the random texts get plenty of each kind of warning" {
 
   expect warnings.count(((_, pair)) => pair is none) >= 10
   expect warnings.count(((_, pair)) => pair is not none) >= 10
+}
+
+// What the audit and a load report, less the inputs and the winners of hidden bindings, when each
+// flag is moved to the bit that `bits` gives. The first half of the triggers are the defaults.
+fn reports(
+  triggers: [PlainTrigger],
+  focus_flags: [Flag],
+  bits: [Flag],
+) -> (List<(ConflictKind, Int, Int)>, List<(Int, Int)>) {
+  moved = triggers.map(trigger => PlainTrigger {
+    ..trigger,
+    flags: Map.of_pairs(trigger.flags.map((flag, is_on) => (bits[flag], is_on))),
+  })
+
+  var keymap = numbered_keymap(moved[..moved.size / 2])
+  text = moved[moved.size / 2..].map(trigger => PlainRule.bind(trigger, 0).line()).join("\n")
+  losses = keymap.load(text, numbered_names()).map(warning => {
+    :loses(loss) = warning.kind else panic("the text has no unbind")
+    (Int(warning.line), Int(loss.winner))
+  })
+
+  conflicts = keymap.audit(focus_flags.sum(flag => u64(1) << bits[flag])).map(found => {
+    (
+      found.kind,
+      Int(found.binding),
+      Int(if found.kind == :hidden { found.binding } else { found.winner }),
+    )
+  })
+
+  (conflicts, losses)
+}
+
+test "which bits the flags have doesn't change the conflicts or the warnings" (seed: Int) {
+  var rng = random.new(seed +% 1)
+  triggers = WideWorld(seed).triggers
+  in_order = List.filled_by(64, flag => Flag(flag))
+  focus_flags = in_order.filter(_ => rng.below(2) == 0)
+  var shuffled = copy in_order
+  rng.shuffle(edit shuffled)
+  expect reports(triggers, focus_flags, shuffled) == reports(triggers, focus_flags, in_order)
 }

@@ -52,6 +52,24 @@ fn Defaults.new(panels: [List<Int>], masks: [Context]) -> Defaults {
   Defaults { conditions: conditions + [Condition { off: focus }], focus }
 }
 
+// Up to 500 conditions in any order, for any number of panels. They're cut up unevenly, each by
+// whichever shared flag, and that includes the one for when no panel has the focus.
+fn Defaults.random(edit rng: Rng, masks: [Context]) -> Defaults {
+  var defaults = Defaults(List.filled(2 + rng.below(31), List<Int>()), masks)
+  shared_count = 8 + rng.below(25)
+  for _ in 0..rng.below(500 - defaults.conditions.size) {
+    whole = defaults.conditions.remove(
+      if rng.below(4) == 0 { rng.below(defaults.conditions.size) } else { 0 }
+    )
+    flag = masks[rng.below(shared_count)]
+    is_tested = ((whole.on | whole.off) & flag) != 0
+    defaults.conditions += if is_tested { [whole] } else { halves(whole, flag) }
+  }
+
+  rng.shuffle(edit defaults.conditions)
+  defaults
+}
+
 // Binds Escape for each condition and then plainly, and returns the slower of the two times.
 fn Defaults.time(self) -> Duration {
   var keymap = Keymap<Int>(), names = Names<Int>()
@@ -106,4 +124,12 @@ fn main() {
     took = Defaults(ring, layout.masks(edit rng)).time()
     Console.print("{layout}: {slowest} for three random flags, and {took} for four in a ring")
   }
+
+  var slowest = 0s
+  for _ in 0..40 {
+    masks = Layout.all[rng.below(Layout.all.size)].masks(edit rng)
+    slowest = max(slowest, Defaults.random(edit rng, masks).time())
+  }
+
+  Console.print("{slowest} for panels of any shape")
 }
