@@ -20,6 +20,7 @@
 13. Giving focus flags never changes what a keystroke does.
 14. A program that uses the package as the README shows can be released.
 15. A removal never takes a binding of a command that I didn't name, unless I asked for any command.
+16. Which bits I give my flags doesn't change which conflicts and warnings I get, apart from the input that shows each and a hidden binding's winner there.
 
 ## Other rules
 - A match is more specific if it has more strokes, then more named keys (not `*`), then more context flags, and then stricter modifiers. So `Shift?+Left` with a selection beats a plain `Left`, and a global `Ctrl+S` beats a terminal's `Ctrl+*`.

@@ -122,7 +122,9 @@ A name is case-sensitive, begins with an ASCII letter, and goes on with those, d
 Keep a user's changes in a text of their own, and load it over the defaults. Then they're warned when a default takes their new shortcut. If they add the line to a saved text instead, the defaults are lines of that same text, and there's no warning.
 
 ## Speed
-With 500 bindings, bench/main.stet took 4 ns for a stroke of plain text, 26 ns for a shortcut, 110 ns for a stroke of a sequence when about 125 begin alike, and 3 ms for the audit. With 5,000, the audit took about a second. Adding a binding that begins with `*` is slower than adding any other, and takes milliseconds if it also ignores every modifier. The audit is exact, so its time has no useful bound. Dozens of panels that each bind the same key take tens of milliseconds, but conditions that are built as a logic puzzle can take far longer.
+With 500 bindings, bench/main.stet took 4 ns for a stroke of plain text, 26 ns for a shortcut, 110 ns for a stroke of a sequence when about 125 begin alike, and 3 ms for the audit. With 5,000, the audit took about a second. Adding a binding that begins with `*` is slower than adding any other, and takes milliseconds if it also ignores every modifier. The audit and a load's warnings are exact, so their time has no useful bound, and conditions that are built as a logic puzzle can take very long.
+
+In test/panels_time.stet, up to 32 panels bind one key up to 500 times, for each state of some flags that they share. An audit with their focus flags, or a load of one line, took under 50 ms with three or four flags for each panel, whichever bits the flags had. With panels of any shape, the slowest of 40 took 0.15 s. Without the focus flags, such an audit has 100,000 ties to list, and takes about a second.
 
 In test/audit_time.stet, auditing 500 bindings with 32 focus flags took 5 ms with 80 keys, 20 ms with 16, and 0.2 s with 3. With just one key it took half a second.
 
@@ -185,6 +187,7 @@ The proofs about a keymap are checked here for three types of command: Int, the 
 - That a changed keymap's audit shows its conflicts with the same inputs as a new one's.
 - That a hidden binding is listed just once.
 - That an audit with one focus flag equals a plain one, and that with more, a conflict keeps its strokes and context if that's possible.
-- Speed, on sample keymaps: that 500 bindings over 32 panels are audited in under a second, and that 500 rules load in under a second. Some keymaps of that size take minutes to audit (see REVIEWS.md).
+- Speed, on sample keymaps: that 500 bindings over 32 panels are audited in under a second, and that 500 rules load in under a second. That includes an audit, and a load of one line, over panels that share flags on any bits.
+- That moving the flags to other bits gives the same conflicts and warnings, apart from their inputs and a hidden binding's winner.
 
 The tests also compare matching, loading and the audit with a plain model that uses no masks. For loading and the audit, they use keymaps of up to 60 bindings.

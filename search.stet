@@ -26,9 +26,9 @@ type Zone { value: Bits, mask: Bits, either: u64 = 0 }
 // A dead end comes with the bits that caused it.
 type Answer = found(Bits) | dead_end(Bits)
 
-// The bits that have caused dead ends so far, and how many each has. It only steers the search, and
-// can't change whether there's an answer.
-type Blame { bits: Bits = Bits {}, counts: [u32; input_size] = [0; input_size] }
+// How many dead ends each zone and each bit has caused so far. It only steers the search, and can't
+// change whether there's an answer.
+type Blame { zones: Map<Zone, u32> = Map(), bits: [u32; input_size] = [0; input_size] }
 
 const input_size = 128
 
@@ -156,20 +156,23 @@ fn escape(zones: [Zone], guess: Guess, edit blame: Blame) -> Answer {
   if ways_out.is_empty() {
     proof no_way_out(zones, tightest, guess)
     culprits = tightest.read_bits().intersection(guess.known)
-    blame.add(culprits)
+    blame.add(tightest, culprits)
     return :dead_end(culprits)
   }
 
-  // A free move goes to the bit that has caused the most dead ends. That's one that ties others
-  // together, such as a panel's focus. If each panel's own flags were decided before it, the same
-  // dead end would be met again for every mix of them.
-  open = if ways_out.count() == 1 { ways_out } else { blame.worst_open(near, guess) else ways_out }
+  // A free move tries a way out of the most blamed zone, and so takes the panels one at a time. If
+  // their other flags were decided first, the same dead end would be met for every mix of those.
+  // The most blamed of all the bits won't do, since that may be a flag that several panels share.
+  is_forced = ways_out.count() == 1
+  target = if is_forced { tightest } else { blame.worst_zone(guess) else tightest }
+  open = if is_forced { ways_out } else { blame.worst_bit(target.open_bits(guess)) }
   bit = open.lowest()
   prove not bit.is_empty() and bit.intersection(guess.known).is_empty() by {
+    part_is_new(open, target.open_bits(guess), guess.known)
     lowest_is_new(open, guess.known)
   }
 
-  away = tightest.mask.without(tightest.value)
+  away = target.mask.without(target.value)
   var causes = Bits {}
   spec var first_cause = Bits {}
   spec var last_cause = Bits {}
@@ -210,37 +213,49 @@ fn escape(zones: [Zone], guess: Guess, edit blame: Blame) -> Answer {
   :dead_end(causes.without(bit))
 }
 
-fn Blame.add(edit self, cause: Bits) {
-  @bits = @bits.union(cause)
+// A count that stops at its limit still marks one of the worst.
+fn Blame.add(edit self, zone: Zone, cause: Bits) {
+  edit count = @zones.get_or_insert(zone, 0)
+  count = count.saturating_add(1)
   for index in 0..input_size {
-    // A count that stops at its limit still marks one of the worst bits.
     if not cause.intersection(Bits.at(index)).is_empty() {
-      @counts[index] = @counts[index].saturating_add(1)
+      @bits[index] = @bits[index].saturating_add(1)
     }
   }
 }
 
-// Returns the most blamed of the bits that could take the guess out of a zone, if any is blamed.
-fn Blame.worst_open(self, zones: [Zone], guess: Guess) -> Bits? {
-  claim if result is some(bit) {
-    not bit.is_empty() and bit.intersection(guess.known).is_empty()
+// Returns the zone that matters most, of the blamed ones that the guess may still end up in. That's
+// one that ties others together, such as the one for when no panel has the focus. It has a part in
+// each proof that there's no way out, and it has many bits, one for each panel.
+fn Blame.worst_zone(self, guess: Guess) -> Zone? {
+  claim if result is some(zone) { not zone.open_bits(guess).is_empty() }
+
+  var worst: Zone? = none, most = 0
+  for zone, count in @zones {
+    invariant if worst is some(chosen) { not chosen.open_bits(guess).is_empty() }
+
+    if zone.excludes(guess) { continue }
+    open = zone.open_bits(guess)
+    weight = Int(count) * open.count()
+    if weight > most and not open.is_empty() {
+      worst = zone
+      most = weight
+    }
   }
+
+  worst
+}
+
+// Returns the most blamed of these bits, or all of them if none is blamed.
+fn Blame.worst_bit(self, open: Bits) -> Bits {
+  claim result.without(open).is_empty() and result.is_empty() == open.is_empty()
 
   // Most searches never meet a dead end.
-  if @bits.is_empty() { return none }
+  if @zones.is_empty() { return open }
 
-  var open = Bits {}
-  for zone in zones {
-    invariant open.intersection(guess.known).is_empty()
-
-    open = open.union(zone.open_bits(guess))
-  }
-
-  var worst: Bits? = none, most: u32 = 0
-  for index, count in @counts {
-    invariant if worst is some(bit) {
-      not bit.is_empty() and bit.intersection(guess.known).is_empty()
-    }
+  var worst = open, most: u32 = 0
+  for index, count in @bits {
+    invariant worst.without(open).is_empty() and worst.is_empty() == open.is_empty()
 
     bit_if_open = open.intersection(Bits.at(index))
     if count > most and not bit_if_open.is_empty() {

@@ -187,6 +187,11 @@ proof fn lowest_has_two_values(open: Bits, input: Bits, away: Bits) {
     or agree_on(open.lowest(), input, open.lowest().without(away))
 }
 
+proof fn part_is_new(open: Bits, whole: Bits, known: Bits) {
+  require open.without(whole).is_empty(), whole.intersection(known).is_empty()
+  claim open.intersection(known).is_empty()
+}
+
 proof fn lowest_is_new(open: Bits, known: Bits) {
   require not open.is_empty(), open.intersection(known).is_empty()
   claim not open.lowest().is_empty() and open.lowest().intersection(known).is_empty()
