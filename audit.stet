@@ -57,6 +57,10 @@ fn Conflict.sentence(self, binding: Str, winner: Str, context: Str) -> Text {
   "{binding} {problem} {winner}: try {@strokes} {context}"
 }
 
+// One binding among them all, with the triggers that may take an input away from it.
+type Contest { triggers: [Trigger], binding: Size, rivals: List<Trigger> }
+  claim are_betters(@rivals, @triggers, @binding)
+
 pub fn conflicts_in<Command: Plain>(keymap: Keymap<Command>, focus: Context) -> List<Conflict> {
   claim every conflict in result { conflict.is_real_given(keymap, focus) } by {
     real_in_keymap(keymap, conflict, focus)
@@ -77,11 +81,12 @@ pub fn conflicts_in<Command: Plain>(keymap: Keymap<Command>, focus: Context) -> 
     // A binding that requires two focus flags matches nothing, so it has nothing to lose.
     if not is_possible(own.condition.on, focus) { continue }
 
-    winning = find_possible_input([own], betters(triggers, binding), focus)
+    contest = Contest { triggers, binding, rivals: betters(triggers, binding) }
+    winning = find_possible_input([own], contest.rivals, focus)
     found: List<Conflict> = if winning is none {
       [hidden_conflict(keymap, binding, focus)]
     } else {
-      ambiguities(triggers, binding, focus)
+      contest.ambiguities(focus)
     }
 
     conflicts.append(found)
@@ -110,26 +115,26 @@ fn hidden_conflict<Command: Plain>(
   conflict_at(input, :hidden, binding, winner)
 }
 
-// Lists the ties that a binding loses and the longer bindings that it waits for.
-fn ambiguities(triggers: [Trigger], binding: Size, focus: Context) -> List<Conflict> {
-  require binding < triggers.size
-  claim every conflict in result { is_ambiguity_of(triggers, binding, conflict, focus) }
-  claim lists_ambiguities(result, triggers, binding, triggers.size, focus) and is_in_order(result)
+// Lists the ties that the binding loses and the longer bindings that it waits for.
+fn Contest.ambiguities(self, focus: Context) -> List<Conflict> {
+  claim every conflict in result { is_ambiguity_of(@triggers, @binding, conflict, focus) }
+  claim lists_ambiguities(result, @triggers, @binding, @triggers.size, focus)
+    and is_in_order(result)
 
-  own = triggers[binding]
+  own = @triggers[@binding]
   var conflicts = List<Conflict>()
-  for winner, other in triggers {
+  for winner, other in @triggers {
     invariant every conflict in conflicts {
-      conflict.winner < winner and is_ambiguity_of(triggers, binding, conflict, focus)
+      conflict.winner < winner and is_ambiguity_of(@triggers, @binding, conflict, focus)
     }
 
     // No tie with an earlier winner has been missed, and no wait for one.
-    invariant lists_ambiguities(conflicts, triggers, binding, winner, focus)
+    invariant lists_ambiguities(conflicts, @triggers, @binding, winner, focus)
 
-    proof conflicts_overlap(triggers, binding, winner, focus)
+    proof conflicts_overlap(@triggers, @binding, winner, focus)
     if may_overlap(own, other)
         and is_possible(own.condition.on | other.condition.on, focus)
-        and ambiguity(triggers, binding, winner, focus) is some(conflict) {
+        and @ambiguity(winner, focus) is some(conflict) {
       conflicts.push(conflict)
     }
   }
@@ -137,33 +142,32 @@ fn ambiguities(triggers: [Trigger], binding: Size, focus: Context) -> List<Confl
   conflicts
 }
 
-fn ambiguity(triggers: [Trigger], binding: Size, winner: Size, focus: Context) -> Conflict? {
-  require binding < triggers.size, winner < triggers.size
+fn Contest.ambiguity(self, winner: Size, focus: Context) -> Conflict? {
+  require winner < @triggers.size
   claim if result is some(found) {
-    found.winner == winner and is_ambiguity_of(triggers, binding, found, focus)
+    found.winner == winner and is_ambiguity_of(@triggers, @binding, found, focus)
   }
 
   claim every conflict: Conflict {
-    if conflict.winner == winner and is_ambiguity_of(triggers, binding, conflict, focus) {
+    if conflict.winner == winner and is_ambiguity_of(@triggers, @binding, conflict, focus) {
       result is some(found) and found.kind == conflict.kind
     }
   } by {
-    ambiguity_has_one_kind(triggers, binding, conflict, focus)
+    ambiguity_has_one_kind(@triggers, @binding, conflict, focus)
   }
 
-  own = triggers[binding]
-  other = triggers[winner]
+  own = @triggers[@binding]
+  other = @triggers[winner]
   if other.pattern.size > own.pattern.size {
-    rivals = betters(triggers, binding)
-    var unwanted = betters(triggers, winner)
+    var unwanted = betters(@triggers, winner)
     spec winners_rivals = unwanted
-    unwanted.extend(rivals)
-    proof prefix_is_separation(triggers, binding, rivals, winner, winners_rivals)
-    conflict_at(try find_possible_input([own, other], unwanted, focus), :prefix, binding, winner)
-  } else if winner > binding and other.specificity() == own.specificity() {
-    unwanted = betters(triggers, winner)
-    proof tie_is_separation(triggers, binding, winner, unwanted)
-    conflict_at(try find_possible_input([own, other], unwanted, focus), :tie, binding, winner)
+    unwanted.extend(@rivals)
+    proof prefix_is_separation(@triggers, @binding, @rivals, winner, winners_rivals)
+    conflict_at(try find_possible_input([own, other], unwanted, focus), :prefix, @binding, winner)
+  } else if winner > @binding and other.specificity() == own.specificity() {
+    unwanted = betters(@triggers, winner)
+    proof tie_is_separation(@triggers, @binding, winner, unwanted)
+    conflict_at(try find_possible_input([own, other], unwanted, focus), :tie, @binding, winner)
   } else {
     none
   }
