@@ -112,3 +112,24 @@ test "every bad line is printed with its number and its word" {
     line 10: the flag "editor" is given twice
     """
 }
+
+test "a stroke with two mistakes is refused for the one on the left" {
+  (pattern, problem) = each<(Str, ParseError)>(
+    ("Crtl+Slash", :unknown_modifier("Crtl")),
+    ("Crtl+", :unknown_modifier("Crtl")),
+    ("Ctrl+Ctrl+Slash", :repeated_modifier("Ctrl")),
+    ("Ctrl+Slash", :unknown_key("Slash")),
+    ("Ctrl+Slash Crtl+S", :unknown_key("Slash")),
+  )
+
+  expect_refusal(pattern, problem)
+}
+
+// The pattern is refused for this problem, both in a user's rule and from an application.
+fn expect_refusal(pattern: Str, problem: ParseError) {
+  expect parse_rules("bind cut {pattern}", sample_names()) fails LoadError {
+    lines: [BadLine { line: 1, problem: :bad_stroke(problem) }],
+  }
+
+  expect Pattern.parse(pattern) fails problem
+}
