@@ -1,3 +1,4 @@
+import random
 import ./sample { Command, binding_of, editor, sample_names, selection, terminal }
 
 fn action_of(line: Str) -> Action<Command> {
@@ -123,6 +124,34 @@ test "a stroke with two mistakes is refused for the one on the left" {
   )
 
   expect_refusal(pattern, problem)
+}
+
+test "wherever a pattern's mistakes are, it's refused for the leftmost" (seed: Int) {
+  var rng = random.new(seed), strokes = List<Text>(), mistakes = List<ParseError>()
+  for _ in 0..=rng.below(max_strokes) {
+    var parts = List<Text>()
+    for _ in 0..rng.below(4) {
+      name = ["Ctrl", "Shift?", "LAlt", "Meta", "Crtl", "A", ""][rng.below(7)]
+      if name is "Crtl" | "A" | "" {
+        mistakes.push(:unknown_modifier(name))
+      } else if parts.has(name) {
+        mistakes.push(:repeated_modifier(name))
+      }
+
+      parts.push(name)
+    }
+
+    key = ["S", "*", "Slash", "Shift"][rng.below(4)]
+    if key is "Slash" | "Shift" { mistakes.push(:unknown_key(key)) }
+    parts.push(key)
+    strokes.push(parts.join("+"))
+  }
+
+  pattern = strokes.join(" ")
+  match mistakes.first() {
+    some(leftmost) => expect_refusal(pattern, leftmost)
+    none => expect action_of("bind cut {pattern}") == :bind(binding_of(:cut, pattern))
+  }
 }
 
 // The pattern is refused for this problem, both in a user's rule and from an application.
