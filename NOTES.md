@@ -39,7 +39,7 @@
 - A name is case-sensitive, begins with an ASCII letter, and goes on with those, digits, `_`, `.` or `-`. It stands for one command or one flag, which has no other. Giving the same name to the same thing again changes nothing, and a command and a flag may share a name.
 - `bind`, `unbind` and `when` are in lower case, and can also be names. A rule's second word is always its command, and the first `when` after that ends its pattern.
 - Only spaces and tabs separate a rule's words, so a form feed or a lone CR is part of a word. A byte order mark at the start of a text is ignored.
-- A bad line's first problem is its leftmost. An offending flag is given without its `!`.
+- A bad line's first problem is its leftmost, even within one stroke, and so is that of a pattern that an application gives as text. An offending flag is given without its `!`.
 - A line isn't warned of for losing to another line of the same text, since a saved text would then warn of every deliberate special case at each load.
 - A warning's positions are those after the load. A binding that the text removed and bound again counts as the text's own.
 - Every `unbind` that removes nothing is warned of, including a saved text's `unbind *` over an empty keymap.

@@ -44,15 +44,19 @@ pub fn parse_pattern(text: Str) -> Pattern fails ParseError {
 
 pub fn parse_step(word: Str) -> Step fails ParseError {
   (before, after) = word.cut_last('+')
+  var step = if after is none { Step { key: none } } else { parse_modifiers(before) }
   key_name = after else before
-  var step = Step { key: none }
   if key_name != "*" {
     step.key = keys.find(key_name) else fail :unknown_key(key_name)
   }
 
-  if after is none { return step }
+  step
+}
 
-  for name in before.split('+') {
+// Returns a step with these modifiers, and any key.
+fn parse_modifiers(text: Str) -> Step fails ParseError {
+  var step = Step { key: none }
+  for name in text.split('+') {
     named = find_modifier(name.trim_suffix("?")) else fail :unknown_modifier(name)
     if (named & (step.held | step.either | step.ignored)) != 0 { fail :repeated_modifier(name) }
 
