@@ -1,8 +1,7 @@
 # Notes
 
 ## Open questions
-- **Is a binding hidden if it only wins with two focus flags on?** Here it is. `F2 when editor` never runs beside `F2 when editor !terminal` if only one panel has the focus, so rule 7 calls for a conflict, though the ticket only speaks of leaving some out. So focus flags can add a `:hidden` conflict, which replaces that binding's ties and waits.
-- **Should the audit point out a binding that itself requires two focus flags?** Here it doesn't, even if a copy hides it. `F2 when editor terminal` matches nothing that the application has, so no other binding takes anything from it, and no conflict could show it. It would need a new kind of report.
+There are none.
 
 ## Rules that must always hold
 1. No keystroke is lost, doubled or reordered. Each is consumed by one command or handed back.
@@ -32,6 +31,8 @@
 - A longer binding never hides a shorter one, since a timeout still runs the shorter.
 - A hidden binding has one conflict, which names the winner for one of its inputs, and its ties and waits aren't listed. A tie that a more specific binding always settles isn't a conflict.
 - An audit with focus flags judges what's hidden or ambiguous by the contexts that have at most one of them on, and gives no other context. A tie or a wait is left out only if none of those shows it. It keeps the plain audit's strokes and context if that's one of them.
+- A binding that only wins with two focus flags on is hidden, as `F2 when editor` is beside `F2 when editor !terminal`. So focus flags can add a `:hidden` conflict, which replaces that binding's ties and waits.
+- An audit doesn't list a binding that itself requires two focus flags, such as `F2 when editor terminal`, even if a copy hides it.
 - `Conflict.happens_in` tries only the conflict's own input. So for `:hidden` it says that the binding loses there, and only the audit says that it can never run.
 - Names in a pattern may be in any case. `Control`, `Option`, `Cmd`, `Super`, `Win`, `Return`, `Esc` and `Del` are read too, but never printed.
 - A pattern that names a modifier key twice in one stroke is refused, and a `Condition` with a flag both on and off panics where it's made.
