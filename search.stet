@@ -6,7 +6,7 @@
 
 part proofs/search, proofs/zones
 
-import ./pattern { fits_masks, matching_is_fitting, more_lanes }
+import ./pattern { Pattern, fits_masks, matching_is_fitting, more_lanes }
 import ./stroke { Sequence, StrokeCount, lanes, max_strokes }
 import ./trigger { Context, Trigger, low_bits }
 
