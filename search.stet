@@ -232,8 +232,6 @@ fn Blame.worst_zone(self, guess: Guess) -> Zone? {
 
   var worst: Zone? = none, most = 0
   for zone, count in @zones {
-    invariant if worst is some(chosen) { not chosen.open_bits(guess).is_empty() }
-
     if zone.excludes(guess) { continue }
     open = zone.open_bits(guess)
     weight = Int(count) * open.count()

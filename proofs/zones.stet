@@ -206,10 +206,13 @@ proof fn later_lanes_are_ignored(trigger: Trigger, input: Bits, size: StrokeCoun
 
   zone_is_masks(trigger, input)
   zone_is_masks(trigger, front)
-  more_lanes(trigger.pattern.size, size)
 
-  // The prover can find this step here, but not when a caller's own claim relies on the audit's.
-  pairs_are_within(trigger.pattern, lanes(size))
+  // The prover can find these steps here, but not when a caller's own claim relies on the audit's.
+  prove (trigger.pattern.either & ~lanes(size)) == 0 by {
+    more_lanes(trigger.pattern.size, size)
+    pairs_are_within(trigger.pattern, lanes(size))
+  }
+
   pairs_stay_in_their_lanes(trigger.pattern.either, input.strokes, size)
   prove (front.strokes ^ trigger.pattern.value) & trigger.pattern.mask
     == (input.strokes ^ trigger.pattern.value) & trigger.pattern.mask
