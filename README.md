@@ -90,7 +90,7 @@ Any of the 64 flags can be a focus flag. The audit then looks only at the *possi
 - A binding that requires two focus flags isn't listed at all, though it can never run.
 
 ## Users' shortcuts
-Name your commands and flags, and then load a user's text over your defaults. For this and for `remove`, your commands have to be comparable with `==`.
+Name your commands and flags, and then load a user's text over your defaults. For this and for removing, your commands have to be comparable with `==`.
 
 ```stet
 var names = Names<Command>()
@@ -132,7 +132,7 @@ In test/load_time.stet, loading 500 rules over 500 defaults took 7 ms with 80 ke
 
 ## What's proved
 An *input* is some strokes and a context, and a binding *wins* an input if it's the best match for it. The proofs stop in three places:
-- **Text.** They begin with the patterns and rules that were read from a text. That it's read rightly, or accepted at all, is only tested.
+- **Text.** Apart from an `unbind`'s command, they begin with the patterns and rules that were read from a text. That it's read rightly, or accepted at all, is only tested.
 - **Time.** The audit and a load always end, but nothing limits how long they take.
 - **A context that changes.** A held stroke is judged by the context of the call that resolves it, which may not be the one that it was pressed in. The audit and the warnings assume that the context stays the same throughout a sequence.
 
@@ -153,7 +153,7 @@ An *input* is some strokes and a context, and a binding *wins* an input if it's 
 **Removing and loading**
 - `remove` takes out just the selected bindings, keeps the rest in order, and returns how many went. It never takes a binding of another command than the `Selector`'s. Which of that command's it selects, and which bindings an `unbind` does, is only tested.
 - `remove_any_command` does the same for just the bindings that have the given pattern and condition.
-- A line's `unbind` is read as being for any command only if its command is `*`, and otherwise for the one with that name.
+- Once a line is split into words, an `unbind` is for any command only if its second word is `*`, and otherwise for the command with that name.
 - Two patterns that match the same strokes are equal, however they were built (proved.stet).
 - A text applies whole or not at all. If it's refused, `load` fails with its errors and changes nothing, and otherwise its rules are applied in order. No text makes a load panic.
 - The proofs about matching and the audit hold for a changed keymap too. After a load, each input has the same winner as in a new keymap with those bindings (proved.stet).
@@ -174,14 +174,15 @@ An *input* is some strokes and a context, and a binding *wins* an input if it's 
 
 The proofs about a keymap are checked here for three types of command: Int, the demo's variant and a record. Those marked proved.stet are just for Int, as is the rule there that no index, sum or contract inside the package can fail. None covers running out of memory, or out of stack in the audit or a load, which recurse about 128 calls deep at most.
 
-**Your release assumes all of this,** including that the package doesn't panic, since it's proved only here. `stet release` doesn't prove it again for your type of command. It keeps a test at run time for each index or contract that needs those proofs, and reports them as places where the package can panic.
+**Your release assumes all of this,** including that the package doesn't panic, since it's proved only here. `stet release` doesn't prove it again for your type of command, unless a claim of your own relies on it. It keeps a test at run time for each index or contract that needs those proofs, and reports them as places where the package can panic.
 
 **Checked on every call.** `push` panics if four strokes are already held, which can't happen if you call `next` until `:wait` or `:idle` after each push. A `Key`, `Step`, `Condition` or `ContextFlag` is checked where it's made, and so is the room or the index for a `Pattern`'s or a `Sequence`'s `then` and `at`.
 
 **Only tested**
 - That a program that adds the package can be released. test/release.sh releases the example above, the demo and the programs in callers/ from a new project.
 - Reading patterns from text, and printing patterns, errors and conflicts. Each name of a key or a modifier is compared with its HID code, in tables that were written by hand.
-- Which names are refused, reading a text as rules or errors, which bindings a `Selector` chooses, and printing warnings.
+- Which names are refused, reading a text as rules or errors, which of its command's bindings a `Selector` chooses, and printing warnings.
+- That a `Selector` for an unchecked name doesn't compile (test/wrong_name.sh).
 - That `save` writes the rules above and that they read back, so the whole round trip is only tested.
 - That warnings are in order, and that none is listed twice.
 - That a changed keymap's audit shows its conflicts with the same inputs as a new one's.
