@@ -174,7 +174,7 @@ An *input* is some strokes and a context, and a binding *wins* an input if it's 
 
 The proofs about a keymap are checked here for three types of command: Int, the demo's variant and a record. Those marked proved.stet are just for Int, as is the rule there that no index, sum or contract inside the package can fail. None covers running out of memory, or out of stack in the audit or a load, which recurse about 128 calls deep at most.
 
-**Your release assumes all of this,** including that the package doesn't panic, since it's proved only here. `stet release` doesn't prove it again for your type of command, unless a claim of your own relies on it. It keeps a test at run time for each index or contract that needs those proofs, and reports them as places where the package can panic.
+**Your release assumes all of this,** including that matching, auditing, loading and removing don't panic, since it's proved only here. `stet release` doesn't prove it again for your type of command, unless a claim of your own relies on it. It keeps a test at run time for each index or contract that needs those proofs, and reports them as places where the package can panic.
 
 **Checked on every call.** `push` panics if four strokes are already held, which can't happen if you call `next` until `:wait` or `:idle` after each push. A `Key`, `Step`, `Condition` or `ContextFlag` is checked where it's made, and so is the room or the index for a `Pattern`'s or a `Sequence`'s `then` and `at`.
 

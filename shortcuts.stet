@@ -5,7 +5,8 @@
 // the flags, `Keymap.load` and `Keymap.save` let users change their shortcuts in a text.
 
 // The `must` line that has every guard proved is in proved.stet. If it were here, each caller's
-// release would have to prove them again. The same goes for a `proved require` in code that runs.
+// release would have to prove them again, and some need the package's claims. For the same reason,
+// the code that callers run has no `proved require`.
 
 pub module
 

@@ -1,5 +1,9 @@
 // Keystrokes packed into sixteen bits, and sequences of them packed into a word.
 
+// This has every build search long enough to take these guards out of the matcher's path. None
+// needs a claim or depends on a type of command, so a caller's release can prove them too.
+must only panic explicitly
+
 import ./keys
 import ./notation
 import ./pattern { Step }
