@@ -1,6 +1,9 @@
 import ./audit { Conflict }
 import ./matcher { Matcher, Outcome }
+import ./keymap { Selector }
 import ./model { typed }
+import ./pattern { Pattern }
+import ./trigger { Condition }
 import ./rules { BadLine, LoadError }
 import ./sample { Command, binding_of, defaults, editor, sample_names, selection, terminal }
 
@@ -127,6 +130,49 @@ test "a line that's warned of over the defaults isn't when it's added to a saved
   expect keymap.load("bind find Ctrl+K", names) == [loses(1, 5, 3, "LCtrl+K", terminal)]
   expect keymap.load(saved + "bind find Ctrl+K", names).is_empty()
   expect press(keymap, "LCtrl+K", terminal) == :command(:clear, typed("LCtrl+K"))
+}
+
+test "loading a text again doubles its bindings, which only the audit tells of" {
+  var keymap = defaults()
+  for _ in 0..2 {
+    expect keymap.load("bind find F3", sample_names()).is_empty()
+  }
+
+  expect keymap.bindings.size == 7
+  expect keymap.audit(focus: editor | terminal).map(found => "{found}")
+    == ["binding 5 is hidden by binding 6: try F3 in context 0x0"]
+}
+
+test "a # where a key could be begins a comment" {
+  var keymap = defaults()
+  expect keymap.load("unbind cut #", sample_names()).is_empty()
+  expect keymap.bindings.map(binding => binding.command) == [:save, :clear, :comment]
+}
+
+test "a lone CR doesn't end a comment" {
+  var keymap = defaults()
+  expect keymap.load("# mine\runbind save", sample_names()).is_empty()
+  expect keymap == defaults()
+}
+
+test "a * is any key, and not the asterisk" {
+  var keymap = defaults()
+  expect keymap.load("bind find *", sample_names()).is_empty()
+  expect press(keymap, "A", 0) == :command(:find, typed("A"))
+  expect press(keymap, "LShift+8", 0) == :miss(typed("LShift+8").at(0))
+}
+
+test "a Selector can ask for the empty condition, but an unbind with no flags takes any" {
+  var keymap = defaults()
+  _ = keymap.load("bind cut Ctrl+X", sample_names())
+
+  var removed_from = copy keymap
+  pattern = Pattern.parse("Ctrl+X")
+  expect removed_from.remove(Selector { command: :cut, pattern, condition: Condition {} }) == 1
+  expect removed_from == defaults()
+
+  _ = keymap.load("unbind cut Ctrl+X", sample_names())
+  expect keymap.bindings == [0, 2, 3, 4].map(position => defaults().bindings[position])
 }
 
 const pieces: List<Text> = [

@@ -1,5 +1,6 @@
 import random
 import ./model { PlainTrigger, all_contexts, list_of, may_continue, sequence_of, typed, winner }
+import ./sample { defaults, editor, terminal }
 import ./trigger { Condition }
 import ./worlds { World }
 
@@ -64,6 +65,15 @@ test "a stroke that's matched afresh sees the context that the command before it
   for stroke in list_of(typed("Escape Delete")) { matcher.push(stroke) }
   expect matcher.next(keymap, selection) == :command(0, typed("Escape"))
   expect matcher.next(keymap, 0) == :miss(typed("Delete").at(0))
+}
+
+test "a stroke that's held while the focus moves runs the new panel's command, unaudited" {
+  keymap = defaults()
+  var matcher = Matcher()
+  matcher.push(typed("LCtrl+K").at(0))
+  expect matcher.next(keymap, editor) == :wait
+  expect matcher.flush(keymap, terminal) == :command(:clear, typed("LCtrl+K"))
+  expect keymap.audit(focus: editor | terminal).is_empty()
 }
 
 fn plain_outcome(

@@ -6,6 +6,11 @@ fn action_of(line: Str) -> Action<Command> {
   rule.action
 }
 
+fn refusal_of(text: Str) -> Text {
+  _ = parse_rules(text, sample_names()) catch refusal { return "{refusal}" }
+  panic("\"{text}\" isn't refused")
+}
+
 test "bind takes a command, a pattern and any flags" {
   expect action_of("bind save Ctrl+S") == :bind(binding_of(:save, "Ctrl+S"))
   expect action_of("bind find * 0x87 alt?+\\ ; when !terminal selection !editor")
@@ -94,14 +99,7 @@ test "every bad line is printed with its number and its word" {
     bind save F2 when editor !editor
     """
 
-  printed = {
-    _ = parse_rules(text, sample_names())
-    ""
-  } catch refusal {
-    "{refusal}"
-  }
-
-  expect printed == """
+  expect refusal_of(text) == """
     line 1: a rule begins with bind or unbind, and not "rebind"
     line 2: a command is missing
     line 3: there's no command named "Save"
@@ -153,6 +151,21 @@ test "wherever a pattern's mistakes are, it's refused for the leftmost" (seed: I
     none => expect action_of("bind cut {pattern}") == :bind(binding_of(:cut, pattern))
   }
 }
+
+test "any white space separates an application's strokes, but only spaces and tabs a rule's" {
+  expect Pattern.parse(each("A\u{c}B", "A\nB")) == Pattern.parse("A B")
+  expect refusal_of("bind find A\u{c}B") == `line 1: there's no key named "A\u{c}B"`
+  expect refusal_of("bind find A\nB") == `line 2: a rule begins with bind or unbind, and not "B"`
+}
+
+test "a fifth stroke is refused unread, and only a rule's refusal names it" {
+  expect Pattern.parse("A B C D Foo") fails :too_many_strokes
+  expect refusal_of("bind find A B C D Foo")
+    == `line 1: a shortcut can have at most 4 strokes, so "Foo" is one too many`
+  expect_refusal("A B Foo D E", :unknown_key("Foo"))
+}
+
+test "a plus sign is never a key" { expect_refusal("Ctrl++", :unknown_modifier("")) }
 
 // The pattern is refused for this problem, both in a user's rule and from an application.
 fn expect_refusal(pattern: Str, problem: ParseError) {

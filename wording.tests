@@ -54,6 +54,14 @@ test "a warning is printed with its line, with names or without" {
   expect "{warnings[1]}" == plain and warnings[1].describe(keymap, Names()) == plain
 }
 
+test "an empty context is hex when it's printed plainly, and words when it's described" {
+  var keymap = defaults()
+  [warning] = keymap.load("bind find Ctrl?+S", sample_names()) else panic("one warning is due")
+  expect "{warning}" == "line 1: binding 5 loses to binding 0: try LCtrl+S in context 0x0"
+  expect warning.describe(keymap, Names())
+    == "line 1: binding 5 loses to binding 0: try LCtrl+S with no flags on"
+}
+
 test "a position that's gone is printed as a position" {
   var keymap = defaults()
   warnings = keymap.load("bind find Ctrl+K", sample_names())
