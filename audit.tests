@@ -1,81 +1,69 @@
 import random
+import ./helpers { conflict, keymap_of, trigger_of, triggers_of, when }
 import ./matcher { Matcher }
 import ./model { PlainTrigger, all_contexts, has_one_focus_at_most, list_of, typed, winner }
 import ./panels { covering_conditions, stray_condition }
+import ./sample { read_only, selection }
 import ./stroke { Stroke }
 import ./trigger { Condition }
-import ./worlds { WideWorld, World, numbered_keymap }
-
-const always = Condition {}
-const selection: Context = 1
-const read_only: Context = 2
-
-fn audit_of(bindings: [(Str, Condition)]) -> List<Conflict> {
-  var keymap = Keymap<Int>()
-  for i, (pattern, condition) in bindings { keymap.bind(pattern, i, condition) }
-  keymap.audit()
-}
-
-fn conflict(kind: ConflictKind, binding: Size, by: Size, keys: Str, context: Context) -> Conflict {
-  Conflict { kind, binding, winner: by, strokes: typed(keys), context }
-}
+import ./worlds { WideWorld, World }
 
 test "a special case of a binding isn't a conflict" {
-  expect audit_of([]).is_empty()
-  expect audit_of([
-    ("Ctrl+C", Condition { on: selection }),
-    ("Ctrl+C", always),
-    ("RCtrl+C", always),
-    ("Ctrl+*", always),
-  ]).is_empty()
+  expect keymap_of([]).audit().is_empty()
+  keymap = keymap_of([
+    trigger_of("Ctrl+C", selection),
+    trigger_of("Ctrl+C"),
+    trigger_of("RCtrl+C"),
+    trigger_of("Ctrl+*"),
+  ])
+
+  expect keymap.audit().is_empty()
 }
 
 test "a binding is hidden by a later copy" {
-  expect audit_of([
-    ("Ctrl+K S", Condition { on: selection }),
-    ("Ctrl+K S", Condition { on: selection }),
-  ]) == [conflict(:hidden, 0, 1, "LCtrl+K S", selection)]
+  expect keymap_of([trigger_of("Ctrl+K S", selection), trigger_of("Ctrl+K S", selection)]).audit()
+    == [conflict(:hidden, 0, 1, "LCtrl+K S", selection)]
 }
 
 test "a binding is hidden by several that cover it between them" {
-  expect audit_of([
-    ("Tab", Condition { on: selection }),
-    ("Tab", Condition { off: selection, on: read_only }),
-    ("Tab", Condition { off: selection | read_only }),
-    ("Tab", always),
-  ]) == [conflict(:hidden, 3, 2, "Tab", 0)]
-  expect audit_of([("Shift?+Up", always), ("Up", always), ("Shift+Up", always)])
+  expect keymap_of([
+    trigger_of("Tab", selection),
+    trigger_of("Tab", read_only, off: selection),
+    trigger_of("Tab", off: selection | read_only),
+    trigger_of("Tab"),
+  ]).audit() == [conflict(:hidden, 3, 2, "Tab", 0)]
+  expect keymap_of([trigger_of("Shift?+Up"), trigger_of("Up"), trigger_of("Shift+Up")]).audit()
     == [conflict(:hidden, 0, 1, "Up", 0)]
 }
 
 // The search has to decide each flag in turn, and so goes 64 levels deep.
 test "a binding is hidden by 65 that use every flag, and by no fewer" {
-  var bindings: List<(Str, Condition)> = [("A", always), ("A", Condition { off: ~u64(0) })]
+  var triggers: List<Trigger> = [when(), when(off: ~u64(0))]
   for flag in 0..64 {
-    bindings.push(("A", Condition { on: u64(1) << flag, off: (u64(1) << flag) - 1 }))
+    triggers.push(when(u64(1) << flag, off: (u64(1) << flag) - 1))
   }
 
-  expect audit_of(bindings).map(found => "{found}")
+  expect keymap_of(triggers).audit().map(found => "{found}")
     == ["binding 0 is hidden by binding 1: try A in context 0x0"]
 
-  _ = bindings.remove(each(1, 2, 33, 65))
-  expect audit_of(bindings).is_empty()
+  _ = triggers.remove(each(1, 2, 33, 65))
+  expect keymap_of(triggers).audit().is_empty()
 }
 
 // Escape does one thing in a panel with a selection, another in a panel without, and a third when
 // no panel has the focus. That leaves nothing for the plain Escape.
 test "a binding that 32 panels hide between them is found in good time" {
-  var bindings: List<(Str, Condition)> = [("Escape", always)], any_focus: Context = 0
+  var triggers: List<Trigger> = [trigger_of("Escape")], any_focus: Context = 0
   for panel in 0..32 {
     has_selection = u64(1) << (2 * panel)
     has_focus = u64(2) << (2 * panel)
-    bindings.push(("Escape", Condition { on: has_focus | has_selection }))
-    bindings.push(("Escape", Condition { on: has_focus, off: has_selection }))
+    triggers.push(trigger_of("Escape", has_focus | has_selection))
+    triggers.push(trigger_of("Escape", has_focus, off: has_selection))
     any_focus |= has_focus
   }
 
-  bindings.push(("Escape", Condition { off: any_focus }))
-  expect audit_of(bindings).filter(found => found.kind == :hidden)
+  triggers.push(trigger_of("Escape", off: any_focus))
+  expect keymap_of(triggers).audit().filter(found => found.kind == :hidden)
     == [conflict(:hidden, 0, 65, "Escape", 0)]
 }
 
@@ -93,34 +81,37 @@ test "panels don't multiply the work, however they're laid out and numbered" {
   }
 
   rng.shuffle(edit conditions)
-  conflicts = audit_of(([always] + conditions).map(condition => ("Escape", condition)))
+  triggers = ([Condition {}] + conditions).map(one => trigger_of("Escape", one.on, one.off))
+  conflicts = keymap_of(triggers).audit()
   expect conflicts.filter(found => found.binding == 0).map(found => found.kind)
     == if is_hidden { [ConflictKind.hidden] } else { [] }
 }
 
 test "equally specific bindings tie where they overlap" {
-  conflicts = audit_of([("F2", Condition { on: selection }), ("F2", Condition { on: read_only })])
+  conflicts = keymap_of([trigger_of("F2", selection), trigger_of("F2", read_only)]).audit()
   expect conflicts == [conflict(:tie, 0, 1, "F2", selection | read_only)]
-  expect "{conflicts[0]}" == "binding 0 loses a tie to binding 1: try F2 in context 0x3"
-  expect audit_of([("G *", always), ("* H", always)]) == [conflict(:tie, 0, 1, "G H", 0)]
+  expect "{conflicts[0]}" == "binding 0 loses a tie to binding 1: try F2 in context 0x12"
+  expect keymap_of([trigger_of("G *"), trigger_of("* H")]).audit()
+    == [conflict(:tie, 0, 1, "G H", 0)]
 }
 
 test "a tie isn't reported if a third binding settles it" {
-  expect audit_of([("G *", always), ("* H", always), ("G H", always)]).is_empty()
+  expect keymap_of([trigger_of("G *"), trigger_of("* H"), trigger_of("G H")]).audit().is_empty()
 }
 
 test "a binding that begins a longer one has to wait, if they share a context" {
-  expect audit_of([("Ctrl+K", Condition { on: selection }), ("RCtrl+K *", always)])
+  expect keymap_of([trigger_of("Ctrl+K", selection), trigger_of("RCtrl+K *")]).audit()
     == [conflict(:prefix, 0, 1, "RCtrl+K A", selection)]
-  expect audit_of([("G", Condition { on: selection }), ("G G", Condition { off: selection })])
+  expect keymap_of([trigger_of("G", selection), trigger_of("G G", off: selection)])
+    .audit()
     .is_empty()
 }
 
 test "a conflict's winner may itself have to wait for the timeout" {
-  var keymap = Keymap<Int>(), matcher = Matcher()
-  for i, pattern in ["A", "A", "A B"] { keymap.bind(pattern, i) }
+  keymap = keymap_of(["A", "A", "A B"].map(pattern => trigger_of(pattern)))
   expect keymap.audit()[0] == conflict(:hidden, 0, 1, "A", 0)
 
+  var matcher = Matcher()
   matcher.push(typed("A").at(0))
   expect matcher.next(keymap, 0) == :wait
   expect matcher.flush(keymap, 0) == :command(1, typed("A"))
@@ -174,7 +165,7 @@ test "so it does with many bindings, and modifiers in all four strokes" (seed: I
 test "the wide worlds have each kind of conflict, at each length" {
   var seen = Set<(ConflictKind, Int)>()
   for seed in 0..20 {
-    for found in numbered_keymap(WideWorld(seed).triggers).audit() {
+    for found in keymap_of(triggers_of(WideWorld(seed).triggers)).audit() {
       seen.add((found.kind, found.strokes.size()))
     }
   }
@@ -189,7 +180,8 @@ fn expect_plain_conflicts(
   contexts: [Context],
   focus: Context = 0,
 ) {
-  listed: List<(ConflictKind, Int, Int?)> = numbered_keymap(triggers).audit(focus).map(found => {
+  keymap = keymap_of(triggers_of(triggers))
+  listed: List<(ConflictKind, Int, Int?)> = keymap.audit(focus).map(found => {
     (
       found.kind,
       Int(found.binding),
@@ -207,7 +199,7 @@ test "typing a conflict's strokes shows the conflict" (seed: Int, has_modifier: 
 }
 
 fn expect_typing_shows_conflicts(triggers: [PlainTrigger], focus: Context = 0) {
-  keymap = numbered_keymap(triggers)
+  keymap = keymap_of(triggers_of(triggers))
   for found in keymap.audit(focus) {
     expect has_one_focus_at_most(found.context, focus)
     own = triggers[found.binding]
@@ -231,8 +223,7 @@ fn expect_typing_shows_conflicts(triggers: [PlainTrigger], focus: Context = 0) {
 }
 
 test "a conflict that doesn't happen isn't confirmed" {
-  var keymap = Keymap<Int>()
-  for i, pattern in ["A", "A", "B", "B C", "*"] { keymap.bind(pattern, i) }
+  keymap = keymap_of(["A", "A", "B", "B C", "*"].map(pattern => trigger_of(pattern)))
   expect conflict(:hidden, 0, 1, "A", 0).happens_in(keymap)
   expect conflict(:prefix, 2, 3, "B C", 0).happens_in(keymap)
   expect not each(
@@ -267,7 +258,7 @@ test "a conflict in a possible context stays as it is, unless its binding is now
 ) {
   world = WideWorld(seed)
   focus = random_focus(world, seed, 0)
-  keymap = numbered_keymap(world.triggers)
+  keymap = keymap_of(triggers_of(world.triggers))
   listed = keymap.audit(focus)
   for plain in keymap.audit().filter(found => has_one_focus_at_most(found.context, focus)) {
     is_hidden = listed.any(found => found.kind == :hidden and found.binding == plain.binding)
@@ -277,7 +268,7 @@ test "a conflict in a possible context stays as it is, unless its binding is now
 
 test "one focus flag changes nothing" (seed: Int) {
   world = WideWorld(seed)
-  keymap = numbered_keymap(world.triggers)
+  keymap = keymap_of(triggers_of(world.triggers))
   plain = keymap.audit()
   for focus in world.contexts.filter(flags => flags.count_ones() <= 1) {
     expect keymap.audit(focus) == plain

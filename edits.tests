@@ -2,12 +2,12 @@
 
 import random { Rng }
 import ./audit { ConflictKind }
-import ./keymap { Binding, Keymap }
+import ./helpers { keymap_of, triggers_of }
 import ./matcher { Matcher }
 import ./model { Flag, PlainTrigger, all_contexts, list_of, winner }
 import ./names { Names }
 import ./stroke { Stroke }
-import ./worlds { WideWorld, World, numbered_keymap }
+import ./worlds { WideWorld, World }
 
 const command_count = 3
 
@@ -27,12 +27,6 @@ fn numbered_names() -> Names<Int> {
   for command in 0..command_count { names.add_command("c{command}", command) }
   for flag in 0..64 { names.add_flag("f{flag}", u64(1) << flag) }
   names
-}
-
-fn keymap_of(bindings: [PlainBinding]) -> Keymap<Int> {
-  var keymap = Keymap<Int>()
-  for binding in bindings { keymap.add(binding.trigger.trigger(), binding.command) }
-  keymap
 }
 
 fn random_rules(edit rng: Rng, added: [PlainTrigger], all: [PlainTrigger]) -> List<PlainRule> {
@@ -122,10 +116,12 @@ fn expect_plain_load(
     triggers[..split].map(trigger => PlainBinding { trigger, command: rng.below(command_count) })
   rules = random_rules(edit rng, triggers[split..], triggers)
 
-  var keymap = keymap_of(bindings)
+  var keymap = keymap_of(triggers_of(triggers[..split]), i => bindings[i].command)
   warnings = keymap.load(rules.map(rule => rule.line()).join("\n"), numbered_names())
   expected = plain_load(edit bindings, rules, inputs, contexts)
-  expect keymap == keymap_of(bindings) and keymap.audit() == keymap_of(bindings).audit()
+  left = bindings.map(binding => binding.trigger)
+  fresh = keymap_of(triggers_of(left), i => bindings[i].command)
+  expect keymap == fresh and keymap.audit() == fresh.audit()
 
   var listed = List<PlainWarning>()
   for warning in warnings {
@@ -137,7 +133,7 @@ fn expect_plain_load(
     listed.push((warning.line, (Int(loss.binding), Int(loss.winner))))
     strokes = list_of(loss.strokes)
     expect bindings[loss.binding].trigger.allows(strokes, loss.context)
-    expect winner(bindings.map(binding => binding.trigger), strokes, loss.context) == loss.winner
+    expect winner(left, strokes, loss.context) == loss.winner
 
     var matcher = Matcher()
     for i, stroke in strokes {
@@ -185,7 +181,7 @@ fn reports(
     flags: Map.of_pairs(trigger.flags.map((flag, is_on) => (bits[flag], is_on))),
   })
 
-  var keymap = numbered_keymap(moved[..moved.size / 2])
+  var keymap = keymap_of(triggers_of(moved[..moved.size / 2]))
   text = moved[moved.size / 2..].map(trigger => PlainRule.bind(trigger, 0).line()).join("\n")
   losses = keymap.load(text, numbered_names()).map(warning => {
     :loses(loss) = warning.kind else panic("the text has no unbind")

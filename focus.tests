@@ -1,14 +1,10 @@
 import random
-import ./audit { Conflict, ConflictKind }
+import ./audit { ConflictKind }
+import ./helpers { conflict, keymap_of, trigger_of, when }
 import ./keymap { Keymap }
 import ./matcher { Matcher }
 import ./model { Flag, all_contexts, has_one_focus_at_most, typed }
-import ./pattern { Pattern }
-import ./sample { Command, editor, sample_names, selection, terminal }
-
-fn when(on: Context, off: Context = 0) -> Trigger {
-  Trigger { pattern: Pattern.parse("A"), condition: Condition { on, off } }
-}
+import ./sample { editor, explorer, selection, suggest, terminal }
 
 test "a context is possible unless two of the focus flags are on" {
   focus: Context = (1 << 63) | 0b101
@@ -19,16 +15,16 @@ test "a context is possible unless two of the focus flags are on" {
 
 test "it looks further when the first answer has two focus flags on" {
   panel = u64(1) << each(2..64)
-  unwanted = [when(0, off: 0b11)]
+  unwanted = [when(off: 0b11)]
   expect find_input([when(panel)], unwanted)?.context == (panel | 0b01)
   expect find_possible_input([when(panel)], unwanted, panel | 0b01)?.context == (panel | 0b10)
   expect find_possible_input([when(panel)], unwanted, panel | 0b11) is none
 }
 
 test "it finds the answer in which no panel has the focus" {
-  unwanted = [when(0, off: 0b101), when(0b01, off: 0b10), when(0b10, off: 0b01)]
-  expect find_input([when(0)], unwanted)?.context == 0b011
-  expect find_possible_input([when(0)], unwanted, 0b011)?.context == 0b100
+  unwanted = [when(off: 0b101), when(0b01, off: 0b10), when(0b10, off: 0b01)]
+  expect find_input([when()], unwanted)?.context == 0b011
+  expect find_possible_input([when()], unwanted, 0b011)?.context == 0b100
 }
 
 const flags: [Flag; 6] = [0, 1, 2, 31, 62, 63]
@@ -57,25 +53,14 @@ test "it agrees with trying every possible context" (seed: Int) {
   }
 }
 
-const suggest: Context = 1 << 3
-const explorer: Context = 1 << 63
 const panels = editor | terminal | explorer
 
-// Each binding is a pattern and its flags, as in a user's text, and gets a command of its own.
-fn keymap_of(bindings: [Str]) -> Keymap<Command> {
-  var keymap = Keymap<Command>(), names = sample_names()
-  names.add_flag("suggest", suggest)
-  names.add_flag("explorer", explorer)
-  for i, binding in bindings { _ = keymap.load("bind {Command.all[i]} {binding}", names) }
-  keymap
-}
-
-fn conflict(kind: ConflictKind, binding: Size, by: Size, keys: Str, context: Context) -> Conflict {
-  Conflict { kind, binding, winner: by, strokes: typed(keys), context }
-}
-
-fn copy_in_each_panel() -> Keymap<Command> {
-  keymap_of(["Ctrl+C when editor", "Ctrl+C when terminal", "Ctrl+C when explorer"])
+fn copy_in_each_panel() -> Keymap<Int> {
+  keymap_of([
+    trigger_of("Ctrl+C", editor),
+    trigger_of("Ctrl+C", terminal),
+    trigger_of("Ctrl+C", explorer),
+  ])
 }
 
 test "panels that bind the same key don't tie" {
@@ -99,7 +84,11 @@ test "with no focus flags or just one, every tie is listed" {
 }
 
 test "a binding waits for a global sequence, but not for another panel's" {
-  keymap = keymap_of(["Ctrl+K when terminal", "Ctrl+K Ctrl+C when editor", "Ctrl+K Ctrl+S"])
+  keymap = keymap_of([
+    trigger_of("Ctrl+K", terminal),
+    trigger_of("Ctrl+K Ctrl+C", editor),
+    trigger_of("Ctrl+K Ctrl+S"),
+  ])
   global = conflict(:prefix, 0, 2, "LCtrl+K LCtrl+S", terminal)
   expect keymap.audit() == [conflict(:prefix, 0, 1, "LCtrl+K LCtrl+C", editor | terminal), global]
   expect keymap.audit(focus: panels) == [global]
@@ -107,9 +96,9 @@ test "a binding waits for a global sequence, but not for another panel's" {
 
 test "a tie within one panel is listed" {
   keymap = keymap_of([
-    "Escape when editor selection",
-    "Escape when editor suggest",
-    "Escape when terminal selection",
+    trigger_of("Escape", editor | selection),
+    trigger_of("Escape", editor | suggest),
+    trigger_of("Escape", terminal | selection),
   ])
 
   expect keymap.audit().map(found => found.kind) == [:tie, :tie, :tie]
@@ -118,7 +107,8 @@ test "a tie within one panel is listed" {
 }
 
 test "a binding that's hidden within one panel is listed" {
-  keymap = keymap_of(["F2 when explorer", "F2 when explorer", "F2 when editor"])
+  keymap =
+    keymap_of([trigger_of("F2", explorer), trigger_of("F2", explorer), trigger_of("F2", editor)])
   hidden = conflict(:hidden, 0, 1, "F2", explorer)
   expect keymap.audit() == [hidden, conflict(:tie, 1, 2, "F2", editor | explorer)]
   expect keymap.audit(focus: panels) == [hidden]
@@ -136,24 +126,37 @@ test "a keystroke with two focus flags on still runs its command after an audit"
 
 test "a tie or a wait that's first found with two panels is kept if one panel shows it too" {
   (kind, keys) = each((ConflictKind.tie, "F2"), (ConflictKind.prefix, "F2 A"))
-  keymap = keymap_of(["F2 when editor", "{keys} when selection", "{keys} when !terminal !suggest"])
+  keymap = keymap_of([
+    trigger_of("F2", editor),
+    trigger_of(keys, selection),
+    trigger_of(keys, off: terminal | suggest),
+  ])
   expect keymap.audit()[0] == conflict(kind, 0, 1, keys, editor | selection | terminal)
   expect keymap.audit(focus: panels)[0] == conflict(kind, 0, 1, keys, editor | selection | suggest)
 }
 
 test "a binding that only wins with two focus flags on is hidden" {
-  keymap = keymap_of(["F2 when editor", "F2 when editor !terminal"])
+  keymap = keymap_of([trigger_of("F2", editor), trigger_of("F2", editor, off: terminal)])
   expect keymap.audit().is_empty()
   expect keymap.audit(focus: panels) == [conflict(:hidden, 0, 1, "F2", editor)]
 }
 
 test "a binding that only wins when no panel has the focus isn't hidden" {
-  keymap = keymap_of(["F2", "F2 when editor", "F2 when terminal", "F2 when explorer"])
+  keymap = keymap_of([
+    trigger_of("F2"),
+    trigger_of("F2", editor),
+    trigger_of("F2", terminal),
+    trigger_of("F2", explorer),
+  ])
   expect keymap.audit(focus: panels).is_empty()
 }
 
 test "a binding that requires two focus flags is in no conflict" {
-  keymap = keymap_of(["F2 when editor terminal", "F2 when editor terminal", "F2 A"])
+  keymap = keymap_of([
+    trigger_of("F2", editor | terminal),
+    trigger_of("F2", editor | terminal),
+    trigger_of("F2 A"),
+  ])
   expect keymap.audit().map(found => found.kind) == [:hidden, :prefix]
   expect keymap.audit(focus: panels).is_empty()
 }

@@ -1,9 +1,8 @@
+import ./helpers { keymap_of, triggers_of }
 import ./model { PlainStep, PlainTrigger, all_contexts, sequence_of, typed, winner }
+import ./sample { read_only, selection }
 import ./stroke { Key, Stroke }
 import ./worlds { World }
-
-const selection: Context = 1
-const read_only: Context = 2
 
 test "a binding with a condition wins while that holds, even if it was added first" {
   var keymap = Keymap<Int>()
@@ -120,9 +119,8 @@ test "removing for any command leaves the other patterns" {
 
 test "after a removal, the winner is the plain model's for the rest" (seed: Int) {
   world = World(seed, 2, true)
-  var keymap = Keymap<Int>(), rest = List<PlainTrigger>()
+  var keymap = keymap_of(triggers_of(world.triggers), i => i % 3), rest = List<PlainTrigger>()
   for i, trigger in world.triggers {
-    keymap.add(trigger.trigger(), i % 3)
     if i % 3 != 1 { rest.push(trigger) }
   }
 

@@ -1,4 +1,4 @@
-import ./audit { Conflict }
+import ./helpers { conflict }
 import ./matcher { Matcher, Outcome }
 import ./keymap { Selector }
 import ./model { typed }
@@ -95,9 +95,8 @@ test "a new binding is warned of if it loses to an old one, unless that has its 
 test "an old binding that no longer wins anywhere isn't warned of" {
   var keymap = defaults()
   expect keymap.load("bind find Ctrl?+K\nbind save Ctrl+K when terminal", sample_names()).is_empty()
-  expect keymap.audit().filter(found => found.kind == :hidden) == [
-    Conflict { kind: :hidden, binding: 3, winner: 6, strokes: typed("LCtrl+K"), context: terminal },
-  ]
+  expect keymap.audit().filter(found => found.kind == :hidden)
+    == [conflict(:hidden, 3, 6, "LCtrl+K", terminal)]
 }
 
 test "warnings are ordered by line and then by winner, with the positions after the load" {

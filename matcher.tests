@@ -1,18 +1,12 @@
 import random
+import ./helpers { keymap_of, trigger_of }
 import ./model { PlainTrigger, all_contexts, list_of, may_continue, sequence_of, typed, winner }
-import ./sample { defaults, editor, terminal }
-import ./trigger { Condition }
+import ./sample { defaults, editor, selection, terminal }
 import ./worlds { World }
-
-fn keymap_of(patterns: [Str]) -> Keymap<Int> {
-  var keymap = Keymap<Int>()
-  for i, pattern in patterns { keymap.bind(pattern, i) }
-  keymap
-}
 
 // Types the words as strokes, and lists the outcomes. The word ... is a timeout.
 fn play(patterns: [Str], input: Str) -> Text {
-  keymap = keymap_of(patterns)
+  keymap = keymap_of(patterns.map(pattern => trigger_of(pattern)))
   var matcher = Matcher(), log = List<Text>()
   for word in input.words() {
     if word != "..." { matcher.push(typed(word).at(0)) }
@@ -51,17 +45,17 @@ test "a timeout runs what was waiting, and hands back the rest" {
 }
 
 test "nothing waits for a binding whose context is missing" {
-  var keymap = keymap_of(["A"]), matcher = Matcher()
-  keymap.bind("A B", 1, Condition { on: 1 })
+  keymap = keymap_of([trigger_of("A"), trigger_of("A B", editor)])
+  var matcher = Matcher()
   matcher.push(typed("A").at(0))
-  expect matcher.next(keymap, 1) == :wait
+  expect matcher.next(keymap, editor) == :wait
   expect matcher.next(keymap, 0) == :command(0, typed("A"))
 }
 
 test "a stroke that's matched afresh sees the context that the command before it left" {
-  selection: Context = 1
-  var keymap = keymap_of(["Escape", "Escape Escape"]), matcher = Matcher()
-  keymap.bind("Delete", 2, Condition { on: selection })
+  keymap =
+    keymap_of([trigger_of("Escape"), trigger_of("Escape Escape"), trigger_of("Delete", selection)])
+  var matcher = Matcher()
   for stroke in list_of(typed("Escape Delete")) { matcher.push(stroke) }
   expect matcher.next(keymap, selection) == :command(0, typed("Escape"))
   expect matcher.next(keymap, 0) == :miss(typed("Delete").at(0))

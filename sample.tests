@@ -1,15 +1,20 @@
-// A small application's names and defaults, which the tests of users' texts share.
+// A small application's names and defaults, which the tests share.
 
+import ./helpers { trigger_of }
 import ./keymap { Binding, Keymap }
 import ./names { Names }
-import ./pattern { Pattern }
-import ./trigger { Condition, Context, Trigger }
+import ./trigger { Condition, Context }
 
 pub type Command = save | cut | clear | comment | find
 
 pub const editor: Context = 1 << 0
 pub const selection: Context = 1 << 1
 pub const terminal: Context = 1 << 2
+
+// The defaults don't use these, and `sample_names` leaves them out.
+pub const suggest: Context = 1 << 3
+pub const read_only: Context = 1 << 4
+pub const explorer: Context = 1 << 63
 
 pub fn sample_names() -> Names<Command> {
   var names = Names<Command>()
@@ -36,6 +41,5 @@ pub fn binding_of(
   on: Context = 0,
   off: Context = 0,
 ) -> Binding<Command> {
-  trigger = Trigger { pattern: Pattern.parse(pattern), condition: Condition { on, off } }
-  Binding { trigger, command }
+  Binding { trigger: trigger_of(pattern, on, off), command }
 }

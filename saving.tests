@@ -1,3 +1,4 @@
+import ./helpers { keymap_of, triggers_of }
 import ./keymap { Keymap }
 import ./model { PlainTrigger }
 import ./sample { Command, defaults, sample_names }
@@ -59,11 +60,7 @@ test "saving fails at the first binding that lacks any name" {
 // These could be mistaken for a rule's own words, a key or a modifier.
 const awkward_names: List<Text> = ["when", "bind", "unbind", "A", "Ctrl", "x-1._"]
 
-fn awkward_keymap(triggers: [PlainTrigger]) -> Keymap<Int> {
-  var keymap = Keymap<Int>()
-  for i, trigger in triggers { keymap.add(trigger.trigger(), i % awkward_names.size) }
-  keymap
-}
+fn awkward_command(position: Int) -> Int { position % awkward_names.size }
 
 fn expect_round_trip(saved: Keymap<Int>, take other: Keymap<Int>) {
   var names = Names<Int>()
@@ -82,9 +79,9 @@ test "what's saved loads back over any keymap" (
   saved: List<PlainTrigger>,
   other: List<PlainTrigger>,
 ) {
-  var unnamed = awkward_keymap(other)
+  var unnamed = keymap_of(triggers_of(other), awkward_command)
   if other.size % 2 == 1 { unnamed.bind("A", 99) }
-  expect_round_trip(awkward_keymap(saved), unnamed)
+  expect_round_trip(keymap_of(triggers_of(saved), awkward_command), unnamed)
 }
 
 test "no key's name is lost in a saved text, even twice over and with every flag" {

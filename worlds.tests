@@ -1,6 +1,7 @@
 // Random keymaps over so few keys that their bindings often overlap, and every input can be tried.
 
 import random
+import ./helpers { keymap_of, triggers_of }
 import ./keymap { Keymap }
 import ./model {
   Flag, Need, Pair, PlainStep, PlainTrigger, all_contexts, all_pairs, few_flags, is_set,
@@ -52,14 +53,7 @@ fn random_flags(edit rng: random.Rng, flags: [Flag]) -> Map<Flag, Bool> {
   tested
 }
 
-pub fn World.keymap(self) -> Keymap<Int> { numbered_keymap(@triggers) }
-
-// Each binding's command is its own position.
-pub fn numbered_keymap(triggers: [PlainTrigger]) -> Keymap<Int> {
-  var keymap = Keymap<Int>()
-  for i, trigger in triggers { keymap.add(trigger.trigger(), i) }
-  keymap
-}
+pub fn World.keymap(self) -> Keymap<Int> { keymap_of(triggers_of(@triggers)) }
 
 pub fn World.all_inputs(self) -> List<List<Stroke>> {
   var inputs = List<List<Stroke>>(), last: List<List<Stroke>> = [[]]
