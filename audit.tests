@@ -1,5 +1,5 @@
 import random
-import ./helpers { conflict, keymap_of, trigger_of, triggers_of, when }
+import ./helpers { conflict, keymap_of, trigger_of, triggers_of, type_and_flush, when }
 import ./matcher { Matcher }
 import ./model { PlainTrigger, all_contexts, has_one_focus_at_most, list_of, typed, winner }
 import ./panels { covering_conditions, stray_condition }
@@ -206,19 +206,14 @@ fn expect_typing_shows_conflicts(triggers: [PlainTrigger], focus: Context = 0) {
     strokes = list_of(found.strokes)
     expect own.allows(strokes[..own.steps.size], found.context)
 
-    var matcher = Matcher()
-    for i, stroke in strokes {
-      if i > 0 { expect matcher.next(keymap, found.context) == :wait }
-      if i == own.steps.size {
-        var timed_out = copy matcher
-        expect timed_out.flush(keymap, found.context) == :command(found.binding, matcher.held)
-      }
-
-      matcher.push(stroke)
-    }
+    expect type_and_flush(keymap, found.strokes, found.context)
+      == :command(found.winner, found.strokes)
 
     expect (found.kind == :prefix) == (own.steps.size < strokes.size)
-    expect matcher.flush(keymap, found.context) == :command(found.winner, found.strokes)
+    if found.kind == :prefix {
+      front = found.strokes.first(own.steps.size)
+      expect type_and_flush(keymap, front, found.context) == :command(found.binding, front)
+    }
   }
 }
 

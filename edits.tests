@@ -2,8 +2,7 @@
 
 import random { Rng }
 import ./audit { ConflictKind }
-import ./helpers { keymap_of, triggers_of }
-import ./matcher { Matcher }
+import ./helpers { keymap_of, triggers_of, type_and_flush }
 import ./model { Flag, PlainTrigger, all_contexts, list_of, winner }
 import ./names { Names }
 import ./stroke { Stroke }
@@ -134,14 +133,7 @@ fn expect_plain_load(
     strokes = list_of(loss.strokes)
     expect bindings[loss.binding].trigger.allows(strokes, loss.context)
     expect winner(left, strokes, loss.context) == loss.winner
-
-    var matcher = Matcher()
-    for i, stroke in strokes {
-      if i > 0 { expect matcher.next(keymap, loss.context) == :wait }
-      matcher.push(stroke)
-    }
-
-    expect matcher.flush(keymap, loss.context)
+    expect type_and_flush(keymap, loss.strokes, loss.context)
       == :command(bindings[loss.winner].command, loss.strokes)
   }
 

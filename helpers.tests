@@ -1,9 +1,11 @@
-// Short ways to write the triggers, keymaps and conflicts that the tests need.
+// Short ways for the tests to write triggers, keymaps and conflicts, and to type at a keymap.
 
 import ./audit { Conflict, ConflictKind }
 import ./keymap { Keymap }
-import ./model { PlainTrigger, typed }
+import ./matcher { Matcher, Outcome }
+import ./model { PlainTrigger, list_of, typed }
 import ./pattern { Pattern }
+import ./stroke { Sequence }
 import ./trigger { Condition, Context, Trigger }
 
 pub fn trigger_of(pattern: Str, on: Context = 0, off: Context = 0) -> Trigger {
@@ -32,4 +34,16 @@ pub fn conflict(
   context: Context,
 ) -> Conflict {
   Conflict { kind, binding, winner, strokes: typed(strokes), context }
+}
+
+// Types a report's strokes one by one, and returns the outcome at the timeout. Each stroke but the
+// last has to leave the matcher waiting.
+pub fn type_and_flush(keymap: Keymap<Int>, strokes: Sequence, context: Context) -> Outcome<Int> {
+  var matcher = Matcher()
+  for i, stroke in list_of(strokes) {
+    if i > 0 { expect matcher.next(keymap, context) == :wait }
+    matcher.push(stroke)
+  }
+
+  matcher.flush(keymap, context)
 }
