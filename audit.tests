@@ -3,7 +3,7 @@ import ./helpers { conflict, keymap_of, trigger_of, triggers_of, type_and_flush,
 import ./matcher { Matcher }
 import ./model { PlainTrigger, all_contexts, has_one_focus_at_most, list_of, typed, winner }
 import ./panels { covering_conditions, stray_condition }
-import ./sample { read_only, selection }
+import ./sample { editor, explorer, read_only, selection, suggest, terminal }
 import ./stroke { Stroke }
 import ./trigger { Condition }
 import ./worlds { WideWorld, World }
@@ -156,7 +156,7 @@ test "the audit lists just what trying every input finds" (seed: Int, has_modifi
   expect_plain_conflicts(world.triggers, world.all_inputs(), all_contexts())
 }
 
-test "so it does with many bindings, and modifiers in all four strokes" (seed: Int) {
+test "the audit misses and invents nothing among many bindings of up to four strokes" (seed: Int) {
   world = WideWorld(seed)
   expect_plain_conflicts(world.triggers, world.inputs, world.contexts)
   expect_typing_shows_conflicts(world.triggers)
@@ -231,6 +231,117 @@ test "a conflict that doesn't happen isn't confirmed" {
   ).happens_in(keymap)
 }
 
+// The rest of these tests give the audit focus flags.
+
+const focus_flags = editor | terminal | explorer
+
+fn copy_in_each_panel() -> Keymap<Int> {
+  keymap_of([
+    trigger_of("Ctrl+C", editor),
+    trigger_of("Ctrl+C", terminal),
+    trigger_of("Ctrl+C", explorer),
+  ])
+}
+
+test "panels that bind the same key don't tie" {
+  expect copy_in_each_panel().audit(focus: each(focus_flags, ~u64(0))).is_empty()
+}
+
+test "a panel whose flag isn't given still ties with the others" {
+  expect copy_in_each_panel().audit(focus: editor | terminal) == [
+    conflict(:tie, 0, 2, "LCtrl+C", editor | explorer),
+    conflict(:tie, 1, 2, "LCtrl+C", terminal | explorer),
+  ]
+}
+
+test "with no focus flags or just one, every tie is listed" {
+  keymap = copy_in_each_panel()
+  expect each(keymap.audit(), keymap.audit(focus: 0), keymap.audit(focus: explorer)) == [
+    conflict(:tie, 0, 1, "LCtrl+C", editor | terminal),
+    conflict(:tie, 0, 2, "LCtrl+C", editor | explorer),
+    conflict(:tie, 1, 2, "LCtrl+C", terminal | explorer),
+  ]
+}
+
+test "a binding waits for a global sequence, but not for another panel's" {
+  keymap = keymap_of([
+    trigger_of("Ctrl+K", terminal),
+    trigger_of("Ctrl+K Ctrl+C", editor),
+    trigger_of("Ctrl+K Ctrl+S"),
+  ])
+  global = conflict(:prefix, 0, 2, "LCtrl+K LCtrl+S", terminal)
+  expect keymap.audit() == [conflict(:prefix, 0, 1, "LCtrl+K LCtrl+C", editor | terminal), global]
+  expect keymap.audit(focus: focus_flags) == [global]
+}
+
+test "a tie within one panel is listed" {
+  keymap = keymap_of([
+    trigger_of("Escape", editor | selection),
+    trigger_of("Escape", editor | suggest),
+    trigger_of("Escape", terminal | selection),
+  ])
+
+  expect keymap.audit().map(found => found.kind) == [:tie, :tie, :tie]
+  expect keymap.audit(focus: focus_flags)
+    == [conflict(:tie, 0, 1, "Escape", editor | selection | suggest)]
+}
+
+test "a binding that's hidden within one panel is listed" {
+  keymap =
+    keymap_of([trigger_of("F2", explorer), trigger_of("F2", explorer), trigger_of("F2", editor)])
+  hidden = conflict(:hidden, 0, 1, "F2", explorer)
+  expect keymap.audit() == [hidden, conflict(:tie, 1, 2, "F2", editor | explorer)]
+  expect keymap.audit(focus: focus_flags) == [hidden]
+}
+
+test "a keystroke with two focus flags on still runs its command after an audit" {
+  keymap = copy_in_each_panel()
+  expect keymap.audit(focus: focus_flags).is_empty()
+
+  var matcher = Matcher()
+  matcher.push(typed("LCtrl+C").at(0))
+  expect matcher.next(keymap, editor | terminal)
+    == :command(keymap.bindings[1].command, typed("LCtrl+C"))
+}
+
+test "a tie or a wait that's first found with two panels is kept if one panel shows it too" {
+  (kind, keys) = each((ConflictKind.tie, "F2"), (ConflictKind.prefix, "F2 A"))
+  keymap = keymap_of([
+    trigger_of("F2", editor),
+    trigger_of(keys, selection),
+    trigger_of(keys, off: terminal | suggest),
+  ])
+  expect keymap.audit()[0] == conflict(kind, 0, 1, keys, editor | selection | terminal)
+  expect keymap.audit(focus: focus_flags)[0]
+    == conflict(kind, 0, 1, keys, editor | selection | suggest)
+}
+
+test "a binding that only wins with two focus flags on is hidden" {
+  keymap = keymap_of([trigger_of("F2", editor), trigger_of("F2", editor, off: terminal)])
+  expect keymap.audit().is_empty()
+  expect keymap.audit(focus: focus_flags) == [conflict(:hidden, 0, 1, "F2", editor)]
+}
+
+test "a binding that only wins when no panel has the focus isn't hidden" {
+  keymap = keymap_of([
+    trigger_of("F2"),
+    trigger_of("F2", editor),
+    trigger_of("F2", terminal),
+    trigger_of("F2", explorer),
+  ])
+  expect keymap.audit(focus: focus_flags).is_empty()
+}
+
+test "a binding that requires two focus flags is in no conflict" {
+  keymap = keymap_of([
+    trigger_of("F2", editor | terminal),
+    trigger_of("F2", editor | terminal),
+    trigger_of("F2 A"),
+  ])
+  expect keymap.audit().map(found => found.kind) == [:hidden, :prefix]
+  expect keymap.audit(focus: focus_flags).is_empty()
+}
+
 // Some of the flags that the world's bindings test, and any that they don't.
 fn random_focus(world: WideWorld, seed: Int, others: Context) -> Context {
   var rng = random.new(seed)
@@ -238,7 +349,7 @@ fn random_focus(world: WideWorld, seed: Int, others: Context) -> Context {
   world.contexts[rng.below(world.contexts.size)] | (others & ~tested)
 }
 
-test "with focus flags, it lists just what trying every possible input finds" (
+test "with focus flags, the audit lists just what trying every possible input finds" (
   seed: Int,
   others: Context,
 ) {

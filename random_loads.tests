@@ -146,7 +146,7 @@ test "a load gives the plain model's bindings and warnings" (seed: Int, has_modi
   _ = expect_plain_load(seed, world.triggers, world.all_inputs(), all_contexts())
 }
 
-test "so it does with many bindings, of up to four strokes" (seed: Int) {
+test "a load of many bindings of up to four strokes agrees with the plain model" (seed: Int) {
   world = WideWorld(seed)
   _ = expect_plain_load(seed, world.triggers, world.inputs, world.contexts)
 }
