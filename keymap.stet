@@ -1,6 +1,6 @@
 // An application's bindings, indexed so that a lookup only tries the few that begin the right way.
 
-part proofs/keymap
+part removal, proofs/keymap
 
 import ./audit { Conflict }
 import ./focus { is_possible }
@@ -14,38 +14,6 @@ import ./stroke { Sequence, StrokeCount, lanes }
 import ./trigger { Condition, Context, Trigger, specificity_follows_rank }
 
 pub data Binding<Command: Plain> { trigger: Trigger, command: Command }
-
-// Chooses those of a command's bindings that have exactly this pattern and this condition. Either
-// may be none, for any. The command can't be, since none is what an unknown name gives.
-pub data Selector<Command: Plain> {
-  command: Command,
-  pattern: Pattern? = none,
-  condition: Condition? = none,
-}
-
-pub fn Selector.selects<Command: Plain + Equal>(self, binding: Binding<Command>) -> Bool {
-  @removal().selects(binding)
-}
-
-fn Selector.removal(self) -> Removal<Command> {
-  Removal { commands: :only(@command), pattern: @pattern, condition: @condition }
-}
-
-pub type Commands<Command: Plain> = any_command | only(Command)
-
-// Like a Selector, but it may be for any command, as an `unbind` rule may.
-pub data Removal<Command: Plain> {
-  commands: Commands<Command>,
-  pattern: Pattern? = none,
-  condition: Condition? = none,
-}
-
-// Patterns that match the same strokes have the same masks, so `==` ignores how they were spelled.
-pub fn Removal.selects<Command: Plain + Equal>(self, binding: Binding<Command>) -> Bool {
-  if @commands is :only(command) and command != binding.command { return false }
-  if @pattern is some(pattern) and pattern != binding.trigger.pattern { return false }
-  @condition is none or @condition == binding.trigger.condition
-}
 
 // A Command is the application's own name for what a shortcut does, such as a variant or a number.
 pub type Keymap<Command: Plain> {
@@ -124,48 +92,6 @@ pub fn Keymap.add(edit self, trigger: Trigger, command: Command) {
   }
 
   prove every index in 0..row_count { is_row(@rows[index], index, before + [trigger]) }
-}
-
-// Removes the selected bindings, and returns how many went. The rest keep their order, and their
-// positions close up.
-pub fn Keymap.remove<Command: Plain + Equal>(edit self, selector: Selector<Command>) -> Size {
-  claim never panics
-  claim identical(@bindings, (old @bindings).filter(binding => not selector.selects(binding)))
-  claim result == (old @bindings).size - @bindings.size
-
-  // No other command loses a binding.
-  claim every binding in old @bindings {
-    selector.command == binding.command or @bindings.has(binding)
-  }
-
-  @apply(selector.removal())
-}
-
-// Does what `remove` does, whatever a binding's command is. With no arguments, it removes them all.
-pub fn Keymap.remove_any_command<Command: Plain + Equal>(
-  edit self,
-  pattern: Pattern? = none,
-  condition: Condition? = none,
-) -> Size {
-  claim never panics
-  claim identical(@bindings, (old @bindings).filter(binding => {
-    (pattern is not none and pattern != binding.trigger.pattern)
-      or (condition is not none and condition != binding.trigger.condition)
-  }))
-
-  claim result == (old @bindings).size - @bindings.size
-
-  @apply(Removal { commands: :any_command, pattern, condition })
-}
-
-fn Keymap.apply<Command: Plain + Equal>(edit self, removal: Removal<Command>) -> Size {
-  claim identical(@bindings, (old @bindings).filter(binding => not removal.selects(binding)))
-  claim result == (old @bindings).size - @bindings.size
-
-  kept = @bindings.filter(binding => not removal.selects(binding))
-  removed = @bindings.size - kept.size
-  if removed > 0 { self = Keymap.of(kept) }
-  removed
 }
 
 // Applies a user's text of `bind` and `unbind` rules, in order, and returns the warnings. If any

@@ -3,9 +3,9 @@
 part proofs/loading
 
 import ./audit { Loss, losses_in }
-import ./keymap { Binding, Keymap, Removal }
+import ./keymap { Binding, Keymap }
 import ./names { Names }
-import ./rules { Rule }
+import ./rules { Action, Rule }
 import ./trigger { Context }
 import ./wording { binding_text, context_text }
 
@@ -99,9 +99,9 @@ fn Draft.apply<Command: Plain + Equal>(edit self, rule: Rule<Command>) -> Bool {
   before = (@kept.size, @added.size)
   match rule.action {
     :bind(binding) => @added.push(Addition { line: rule.line, binding })
-    :unbind(removal) => {
-      @kept.retain(binding => not removal.selects(binding))
-      @added.retain(addition => not removal.selects(addition.binding))
+    :unbind(_) | :unbind_any_command(_, _) => {
+      @kept.retain(binding => not rule.action.removes(binding))
+      @added.retain(addition => not rule.action.removes(addition.binding))
     }
   }
 
@@ -115,10 +115,8 @@ pub spec fn after_rules<Command: Plain + Equal>(
 ) -> [Binding<Command>] {
   last = rules.last() else return bindings
   before = after_rules(bindings, rules[..rules.size - 1])
-  match last.action {
-    :bind(binding) => before + [binding]
-    :unbind(removal) => before.filter(binding => not removal.selects(binding))
-  }
+  if last.action is :bind(binding) { return before + [binding] }
+  before.filter(binding => not last.action.removes(binding))
 }
 
 // Each listed warning is true, and each true one is listed, though perhaps with another input.
@@ -170,8 +168,8 @@ spec fn removes_nothing<Command: Plain + Equal>(
 ) -> Bool {
   opaque
   rules.get(index) is some(rule)
-    and rule.action is :unbind(removal)
-    and every binding in after_rules(bindings, rules[..index]) { not removal.selects(binding) }
+    and rule.action is not :bind(_)
+    and every binding in after_rules(bindings, rules[..index]) { not rule.action.removes(binding) }
 }
 
 // The bindings from before the load that no rule removes.
@@ -181,16 +179,14 @@ spec fn survivors<Command: Plain + Equal>(
 ) -> [Binding<Command>] {
   last = rules.last() else return bindings
   before = survivors(bindings, rules[..rules.size - 1])
-  :unbind(removal) = last.action else return before
-  before.filter(binding => not removal.selects(binding))
+  if last.action is :bind(_) { return before }
+  before.filter(binding => not last.action.removes(binding))
 }
 
 // The bindings that the rules add and leave in place, with their lines.
 spec fn additions<Command: Plain + Equal>(rules: [Rule<Command>]) -> [Addition<Command>] {
   last = rules.last() else return []
   before = additions(rules[..rules.size - 1])
-  match last.action {
-    :bind(binding) => before + [Addition { line: last.line, binding }]
-    :unbind(removal) => before.filter(addition => not removal.selects(addition.binding))
-  }
+  if last.action is :bind(binding) { return before + [Addition { line: last.line, binding }] }
+  before.filter(addition => not last.action.removes(addition.binding))
 }

@@ -9,7 +9,6 @@ import ./shortcuts {
   Binding, Conflict, Context, Keymap, Loss, Matcher, Names, Outcome, Pattern, Sequence, Stroke,
   Trigger, max_strokes,
 }
-import ./keymap { Removal }
 import ./loading { after_rules }
 import ./rules { Rule }
 import ./trigger { special_case_ranks_higher }
@@ -220,8 +219,7 @@ pub fn outcome_of_loss(loss: Loss, keymap: Keymap<Int>, first_new: Size) -> Outc
 // bindings into just the saved ones. That the text is written and read as those rules is only
 // tested.
 pub proof fn saved_rules_restore(saved: [Binding<Int>], rules: [Rule<Int>], other: [Binding<Int>]) {
-  require rules.size == saved.size + 1,
-    rules[0].action == :unbind(Removal { commands: :any_command })
+  require rules.size == saved.size + 1, rules[0].action == :unbind_any_command(none, none)
   require every i, binding in saved { rules[i + 1].action == :bind(binding) }
   claim after_rules(other, rules) == saved
 

@@ -4,14 +4,26 @@
 //     unbind COMMAND [PATTERN] [when FLAGS]
 
 import error
-import ./keymap { Binding, Commands, Removal }
+import ./keymap { Binding, Selector }
 import ./names { Names }
 import ./notation { ParseError, parse_step }
 import ./pattern { Pattern }
 import ./stroke { max_strokes }
 import ./trigger { Condition, Trigger }
 
-pub type Action<Command: Plain> = bind(Binding<Command>) | unbind(Removal<Command>)
+// Each does what one of a keymap's calls does: `add`, `remove` or `remove_any_command`.
+pub type Action<Command: Plain> =
+  | bind(Binding<Command>)
+  | unbind(Selector<Command>)
+  | unbind_any_command(Pattern?, Condition?)
+
+pub fn Action.removes<Command: Plain + Equal>(self, binding: Binding<Command>) -> Bool {
+  match self {
+    :bind(_) => false
+    :unbind(selector) => selector.selects(binding)
+    :unbind_any_command(pattern, condition) => binding.has_exactly(pattern, condition)
+  }
+}
 
 // Lines are numbered from 1.
 pub data Rule<Command: Plain> { line: Size, action: Action<Command> }
@@ -88,12 +100,11 @@ fn parse_action<Command: Plain + Equal>(
   names: Names<Command>,
 ) -> Action<Command> fails LineProblem {
   // An `unbind` is for the command that it names, and for any only if it says `*`.
-  claim if succeeds and result is :unbind(removal) {
-    words.first() is some(word) and match removal.commands {
-      :only(named) => names.command(word) == some(named)
-      :any_command => word == "*"
-    }
+  claim if succeeds and result is :unbind(selector) {
+    words.first() is some(word) and names.command(word) == some(selector.command)
   }
+
+  claim if succeeds and result is :unbind_any_command(_, _) { words.first() == "*" }
 
   if verb != "bind" and verb != "unbind" { fail :unknown_verb(verb) }
   name = words.first() else fail :no_command
@@ -103,26 +114,19 @@ fn parse_action<Command: Plain + Equal>(
   strokes = if when is some(at) { words[1..at + 1] } else { words[1..] }
   flags: [Str]? = if when is some(at) { words[at + 2..] } else { none }
 
-  if verb == "unbind" {
-    commands: Commands<Command> = if name == "*" {
-      :any_command
-    } else {
-      :only(parse_command(name, names))
-    }
-
-    pattern = parse_strokes(strokes)
-    return :unbind(Removal { commands, pattern, condition: parse_flags(flags, names) })
+  if verb == "unbind" and name == "*" {
+    return :unbind_any_command(parse_strokes(strokes), parse_flags(flags, names))
   }
 
-  command = parse_command(name, names)
+  command = names.command(name) else fail :unknown_command(name)
+  if verb == "unbind" {
+    pattern = parse_strokes(strokes)
+    return :unbind(Selector { command, pattern, condition: parse_flags(flags, names) })
+  }
+
   pattern = parse_strokes(strokes) else fail :no_pattern
   condition = parse_flags(flags, names) else Condition {}
   :bind(Binding { trigger: Trigger { pattern, condition }, command })
-}
-
-fn parse_command<Command: Plain + Equal>(name: Str, names: Names<Command>) -> Command
-    fails LineProblem {
-  names.command(name) else fail :unknown_command(name)
 }
 
 // Returns none if there are no words.

@@ -20,13 +20,12 @@ test "bind takes a command, a pattern and any flags" {
 test "unbind may leave out its pattern and its flags, and take any command" {
   any_key = Pattern.parse("*")
   off = Condition { off: editor }
-  expect action_of("unbind cut") == :unbind(Removal { commands: :only(Command.cut) })
-  expect action_of("unbind *") == :unbind(Removal { commands: :any_command })
-  expect action_of("unbind * *") == :unbind(Removal { commands: :any_command, pattern: any_key })
-  expect action_of("unbind * when !editor")
-    == :unbind(Removal { commands: :any_command, condition: off })
+  expect action_of("unbind cut") == :unbind(Selector { command: Command.cut })
+  expect action_of("unbind *") == :unbind_any_command(none, none)
+  expect action_of("unbind * *") == :unbind_any_command(any_key, none)
+  expect action_of("unbind * when !editor") == :unbind_any_command(none, off)
   expect action_of("unbind cut * when !editor")
-    == :unbind(Removal { commands: :only(Command.cut), pattern: any_key, condition: off })
+    == :unbind(Selector { command: Command.cut, pattern: any_key, condition: off })
 }
 
 test "comments, blank lines and a byte order mark are skipped, but their lines are counted" {
@@ -47,8 +46,8 @@ test "the rules' own words can be names" {
   text = "bind {word} F3 when {word}\nunbind {word}\nunbind {word} when !{word}"
   expect parse_rules(text, names).map(rule => rule.action) == [
     :bind(binding_of(:find, "F3", 8)),
-    :unbind(Removal { commands: :only(Command.find) }),
-    :unbind(Removal { commands: :only(Command.find), condition: Condition { off: 8 } }),
+    :unbind(Selector { command: Command.find }),
+    :unbind(Selector { command: Command.find, condition: Condition { off: 8 } }),
   ]
 }
 

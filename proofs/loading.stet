@@ -14,20 +14,20 @@ proof fn old_ones_come_first<Command: Plain + Equal>(
   if rules.last() is some(last) {
     front = rules[..rules.size - 1]
     old_ones_come_first(bindings, front)
-    if last.action is :unbind(removal) { lines_dont_matter(additions(front), removal) }
+    if last.action is not :bind(_) { lines_dont_matter(additions(front), last.action) }
   }
 }
 
 proof fn lines_dont_matter<Command: Plain + Equal>(
   added: [Addition<Command>],
-  removal: Removal<Command>,
+  action: Action<Command>,
 ) {
   claim identical(
-    added.map(addition => addition.binding).filter(binding => not removal.selects(binding)),
+    added.map(addition => addition.binding).filter(binding => not action.removes(binding)),
     added
-      .filter(addition => not removal.selects(addition.binding))
+      .filter(addition => not action.removes(addition.binding))
       .map(addition => addition.binding),
   )
 
-  if added.size > 0 { lines_dont_matter(added[..added.size - 1], removal) }
+  if added.size > 0 { lines_dont_matter(added[..added.size - 1], action) }
 }
