@@ -1,6 +1,6 @@
-// An application's bindings, indexed so that a lookup only tries the few that begin the right way.
+// An application's bindings, and the calls that it makes on them. Removing is in removal.stet.
 
-part removal, proofs/keymap
+part removal, rows, proofs/rows
 
 import ./audit { Conflict }
 import ./focus { is_possible }
@@ -20,22 +20,15 @@ pub type Keymap<Command: Plain> {
   // In the order that they were added. A binding is known by its position here.
   pub readonly bindings: List<Binding<Command>>,
 
-  // For each key and set of modifiers, sides apart, the bindings that can begin with them, best
-  // first. A binding is in every row that it fits, so that a lookup never has two rows to merge.
-  rows: List<List<Entry>>,
+  // The same bindings, by their first stroke (see rows.stet).
+  rows: List<Row>,
 } where rows.size == row_count
   claim every index in 0..@rows.size { is_row(@rows[index], index, @triggers()) }
-
-// It has its own copy of the trigger, so that a row is read straight through.
-type Entry { trigger: Trigger, position: Size }
-
-const rows_per_key = 16
-const row_count = 256 * rows_per_key
 
 pub fn Keymap.new() -> Keymap<Command> {
   claim result.bindings.is_empty()
 
-  Keymap { bindings: [], rows: List.filled(row_count, List<Entry>()) }
+  Keymap { bindings: [], rows: List.filled(row_count, Row()) }
 }
 
 internal fn Keymap.of(bindings: [Binding<Command>]) -> Keymap<Command> {
@@ -94,6 +87,19 @@ pub fn Keymap.add(edit self, trigger: Trigger, command: Command) {
   prove every index in 0..row_count { is_row(@rows[index], index, before + [trigger]) }
 }
 
+// Returns the position of the binding that wins for exactly these strokes, if any matches them.
+pub fn Keymap.find(self, strokes: Sequence, context: Context) -> Size? {
+  claim never allocates
+  claim if result is some(position) {
+    @wins(position, strokes, context)
+  } else {
+    every binding in @bindings { not binding.trigger.matches(strokes, context) }
+  }
+
+  position = try @best(strokes, context, strokes.size())
+  if @bindings[position].trigger.pattern.size == strokes.size() { position } else { none }
+}
+
 // Applies a user's text of `bind` and `unbind` rules, in order, and returns the warnings. If any
 // line is bad, nothing changes.
 pub fn Keymap.load<Command: Plain + Equal>(
@@ -121,48 +127,6 @@ pub fn Keymap.save<Command: Plain + Equal>(self, names: Names<Command>) -> Text 
   saved_text(@bindings, names)
 }
 
-// Returns the row for the first stroke of a word. It's the key, and then a bit for each modifier.
-fn row_of(word: u64) -> u64 { ((word & 0xff) << 4) | (((word >> 8) | (word >> 12)) & 0xf) }
-
-// A row's bit is known if the pattern needs one of its keys down, or both of them up.
-fn belongs_in(pattern: Pattern, row: u64) -> Bool {
-  free = row_of(~pattern.mask) & ~row_of(pattern.value)
-  (row & ~free) == row_of(pattern.value)
-}
-
-// Returns a range that has all of the rows that a pattern belongs in.
-fn rows_to_try(pattern: Pattern) -> (Int, Int) {
-  claim 0 <= result.0 <= result.1 <= row_count
-  claim every row in 0..row_count {
-    if belongs_in(pattern, u64(row)) { result.0 <= row < result.1 }
-  }
-
-  if (pattern.mask & 0xff) == 0 { return (0, row_count) }
-  first = Int(pattern.value & 0xff) * rows_per_key
-  (first, first + rows_per_key)
-}
-
-// The new entry goes before its equals, which is how the one added last wins a tie.
-fn insert_ranked(edit row: List<Entry>, entry: Entry) {
-  claim any at in 0..=(old row).size { is_inserted(old row, row, entry, at) }
-
-  specificity = entry.trigger.specificity()
-  row.insert(row.partition_point(other => other.trigger.specificity() > specificity), entry)
-}
-
-// Returns the position of the binding that wins for exactly these strokes, if any matches them.
-pub fn Keymap.find(self, strokes: Sequence, context: Context) -> Size? {
-  claim never allocates
-  claim if result is some(position) {
-    @wins(position, strokes, context)
-  } else {
-    every binding in @bindings { not binding.trigger.matches(strokes, context) }
-  }
-
-  position = try @best(strokes, context, strokes.size())
-  if @bindings[position].trigger.pattern.size == strokes.size() { position } else { none }
-}
-
 // Lists the conflicts, in the order of the bindings that suffer from them. A hidden binding has
 // just one, and any other has one for each binding that it loses a tie to or has to wait for.
 //
@@ -181,38 +145,6 @@ pub fn Keymap.audit(self, focus: Context = 0) -> List<Conflict> {
   claim audit.is_in_order(result)
 
   audit.conflicts_in(self, focus)
-}
-
-// Returns the position of the best binding of at most `longest` strokes that agrees with these as
-// far as both go. Longer bindings rank first, so this one pass finds a binding to wait for, or else
-// one for all of the strokes, or else one for the most of them.
-internal fn Keymap.best(self, strokes: Sequence, context: Context, longest: StrokeCount) -> Size? {
-  require longest == 0 or not strokes.is_empty()
-  claim if result is some(position) {
-    position < @bindings.size
-      and is_candidate(@bindings[position].trigger, strokes, context, longest)
-  }
-
-  claim every other, binding in @bindings {
-    if is_candidate(binding.trigger, strokes, context, longest) {
-      result is some(position)
-        and is_at_least(@bindings[position].trigger, position, binding.trigger, other)
-    }
-  }
-
-  row = @rows[row_of(strokes.bits)]
-  for at, entry in row {
-    trigger = entry.trigger
-    wrong = trigger.pattern.differences(strokes) | trigger.condition.differences(context)
-    if wrong == 0 and trigger.pattern.size <= longest {
-      proof first_is_best(row, @triggers(), strokes, context, longest, at)
-      return entry.position
-    }
-  }
-
-  // Every binding that could fit is in this row, so none does.
-  proof first_is_best(row, @triggers(), strokes, context, longest, row.size)
-  none
 }
 
 // The binding matches, and any other that does is less specific, or as specific and older.
