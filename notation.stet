@@ -30,27 +30,36 @@ const modifier_names: [(Str, Modifiers); 4] = [
   ("Meta", stroke.meta),
 ]
 
+// The leftmost of a pattern's words that can't be taken, and why.
+pub data BadWord { word: Text, problem: ParseError }
+
 pub fn parse_pattern(text: Str) -> Pattern fails ParseError {
-  var words = text.words()
-  first = words.next() else fail :no_strokes
-  var parsed = Pattern(parse_step(first))
-  while words.next() is some(word) {
-    if parsed.size == max_strokes { fail :too_many_strokes }
-    parsed = parsed.then(parse_step(word))
+  parsed = parse_words(text.words()) catch bad { fail bad.problem }
+  parsed else fail :no_strokes
+}
+
+// Reads a step from each word, and returns none if there are no words. The caller does the
+// splitting, since a user's rule has fewer separators than an application's text.
+pub fn parse_words<Words: Iterator of Str>(take words: Words) -> Pattern?
+    fails BadWord | Words.Failure {
+  var parsed: Pattern? = none
+  for word in take words {
+    if parsed?.size == max_strokes { fail BadWord { word, problem: :too_many_strokes } }
+    step = parse_step(word) catch problem { fail BadWord { word, problem } }
+    parsed = if parsed is some(front) { front.then(step) } else { Pattern(step) }
   }
 
   parsed
 }
 
-pub fn parse_step(word: Str) -> Step fails ParseError {
-  (before, after) = word.cut_last('+')
-  var step = if after is none { Step { key: none } } else { parse_modifiers(before) }
-  key_name = after else before
-  if key_name != "*" {
-    step.key = keys.find(key_name) else fail :unknown_key(key_name)
+fn parse_step(word: Str) -> Step fails ParseError {
+  (modifiers, key_name) = match word.cut_last('+') {
+    (front, some(name)) => (parse_modifiers(front), name)
+    (name, none) => (Step { key: none }, name)
   }
 
-  step
+  if key_name == "*" { return modifiers }
+  Step { ..modifiers, key: keys.find(key_name) else fail :unknown_key(key_name) }
 }
 
 // Returns a step with these modifiers, and any key.

@@ -6,9 +6,8 @@
 import error
 import ./keymap { Binding, Selector }
 import ./names { Names }
-import ./notation { ParseError, parse_step }
+import ./notation { ParseError, parse_words }
 import ./pattern { Pattern }
-import ./stroke { max_strokes }
 import ./trigger { Condition, Trigger }
 
 // Each does what one of a keymap's calls does: `add`, `remove` or `remove_any_command`.
@@ -108,43 +107,58 @@ fn parse_action<Command: Plain + Equal>(
 
   if verb != "bind" and verb != "unbind" { fail :unknown_verb(verb) }
   name = words.first() else fail :no_command
+  (strokes, flags) = cut_at_when(words[1..])
 
-  // A command or a flag may be named `when` too, but no key is.
-  when = words[1..].find("when")
-  strokes = if when is some(at) { words[1..at + 1] } else { words[1..] }
-  flags: [Str]? = if when is some(at) { words[at + 2..] } else { none }
-
+  // The parts are read from left to right, so that a line is refused for its leftmost problem.
   if verb == "unbind" and name == "*" {
-    return :unbind_any_command(parse_strokes(strokes), parse_flags(flags, names))
+    pattern = parse_strokes(strokes)
+    return :unbind_any_command(pattern, flags.map(given => parse_flags(given, names)))
   }
 
   command = names.command(name) else fail :unknown_command(name)
   if verb == "unbind" {
     pattern = parse_strokes(strokes)
-    return :unbind(Selector { command, pattern, condition: parse_flags(flags, names) })
+    condition = flags.map(given => parse_flags(given, names))
+    return :unbind(Selector { command, pattern, condition })
   }
 
   pattern = parse_strokes(strokes) else fail :no_pattern
-  condition = parse_flags(flags, names) else Condition {}
+  condition = flags.map(given => parse_flags(given, names)) else Condition {}
   :bind(Binding { trigger: Trigger { pattern, condition }, command })
 }
 
-// Returns none if there are no words.
-fn parse_strokes(words: [Str]) -> Pattern? fails LineProblem {
-  var parsed: Pattern? = none
-  for word in words {
-    if parsed is some(full) and full.size == max_strokes { fail :extra_stroke(word) }
-    step = parse_step(word) catch problem { fail :bad_stroke(problem) }
-    parsed = if parsed is some(front) { front.then(step) } else { Pattern(step) }
-  }
-
-  parsed
+// Returns the words before the first `when`, and those after it if there is one. A flag may be
+// named `when` too, but no key is.
+fn cut_at_when(words: [Str]) -> ([Str], [Str]?) {
+  at = words.find("when") else return (words, none)
+  (words[..at], words[at + 1..])
 }
 
-// Reads the words after `when`, and returns none if there's no `when`.
-fn parse_flags<Command: Plain + Equal>(flags: [Str]?, names: Names<Command>) -> Condition?
+// Returns none if there are no words. Unlike an application, a user is told which is one too many.
+fn parse_strokes(words: [Str]) -> Pattern? fails LineProblem {
+  parse_words(WordList { rest: words }) catch bad {
+    fail if bad.problem is :too_many_strokes {
+      :extra_stroke(bad.word)
+    } else {
+      :bad_stroke(bad.problem)
+    }
+  }
+}
+
+// A rule's words in the form that `parse_words` takes.
+type WordList { rest: [Str] }
+
+WordList is Iterator {
+  fn next(edit self) -> Str? {
+    word = try @rest.first()
+    @rest = @rest[1..]
+    word
+  }
+}
+
+// Reads the words after `when`.
+fn parse_flags<Command: Plain + Equal>(words: [Str], names: Names<Command>) -> Condition
     fails LineProblem {
-  words = try flags
   if words.is_empty() { fail :no_flag }
 
   var condition = Condition {}

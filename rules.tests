@@ -1,5 +1,6 @@
 import random
 import ./sample { Command, binding_of, editor, sample_names, selection, terminal }
+import ./stroke { max_strokes }
 
 fn action_of(line: Str) -> Action<Command> {
   [rule] = parse_rules(line, sample_names()) else panic("\"{line}\" isn't one rule")
