@@ -8,7 +8,7 @@ import ./names { Names }
 import ./search { Input, find_input, is_longest, may_overlap }
 import ./stroke { Sequence, max_strokes }
 import ./trigger { Context, Trigger, example, specificity_follows_rank }
-import ./wording { binding_text, context_text }
+import ./wording { conflict_text, named_binding, named_context, plain_binding, plain_context }
 
 pub type ConflictKind =
   // The binding can never run. Wherever it matches, another wins, though not always the same one.
@@ -31,9 +31,7 @@ pub data Conflict {
 }
 
 Conflict is Shown {
-  fn text(self) -> Text {
-    @sentence("binding {@binding}", "binding {@winner}", "in context 0x{@context.hex(1)}")
-  }
+  fn text(self) -> Text { conflict_text(self, plain_binding, plain_context) }
 }
 
 // Words the conflict for an end user. Pass the keymap as it was audited, since a removal moves
@@ -43,18 +41,11 @@ pub fn Conflict.describe<Command: Plain + Equal>(
   keymap: Keymap<Command>,
   names: Names<Command>,
 ) -> Text {
-  binding = binding_text(@binding, keymap, names)
-  @sentence(binding, binding_text(@winner, keymap, names), context_text(@context, names))
-}
-
-fn Conflict.sentence(self, binding: Str, winner: Str, context: Str) -> Text {
-  problem = match @kind {
-    :hidden => "is hidden by"
-    :tie => "loses a tie to"
-    :prefix => "has to wait for"
-  }
-
-  "{binding} {problem} {winner}: try {@strokes} {context}"
+  conflict_text(
+    self,
+    position => named_binding(position, keymap, names),
+    context => named_context(context, names),
+  )
 }
 
 // One binding among them all, with the triggers that may take an input away from it.

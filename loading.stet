@@ -6,8 +6,7 @@ import ./audit { Loss, losses_in }
 import ./keymap { Binding, Keymap }
 import ./names { Names }
 import ./rules { Action, Rule }
-import ./trigger { Context }
-import ./wording { binding_text, context_text }
+import ./wording { named_binding, named_context, plain_binding, plain_context, warning_text }
 
 pub type WarningKind =
   // The line is an `unbind` that selected no binding.
@@ -19,9 +18,7 @@ pub type WarningKind =
 pub data Warning { line: Size, kind: WarningKind }
 
 Warning is Shown {
-  fn text(self) -> Text {
-    @sentence(position => "binding {position}", context => "in context 0x{context.hex(1)}")
-  }
+  fn text(self) -> Text { warning_text(self, plain_binding, plain_context) }
 }
 
 // Words the warning for an end user. Pass the keymap as the load left it, since a removal moves
@@ -31,18 +28,11 @@ pub fn Warning.describe<Command: Plain + Equal>(
   keymap: Keymap<Command>,
   names: Names<Command>,
 ) -> Text {
-  @sentence(
-    position => binding_text(position, keymap, names),
-    context => context_text(context, names),
+  warning_text(
+    self,
+    position => named_binding(position, keymap, names),
+    context => named_context(context, names),
   )
-}
-
-fn Warning.sentence(self, binding: fn(Size) -> Text, context: fn(Context) -> Text) -> Text {
-  match @kind {
-    :removed_nothing => "line {@line}: this unbind removed nothing"
-    :loses(loss) => "line {@line}: {binding(loss.binding)} loses to {binding(loss.winner)}: "
-      + "try {loss.strokes} {context(loss.context)}"
-  }
 }
 
 // The bindings that the rules so far have left. Those from before the load stay in front of the

@@ -3,7 +3,7 @@ import ./matcher { Matcher, Outcome }
 import ./keymap { Selector }
 import ./model { typed }
 import ./pattern { Pattern }
-import ./trigger { Condition }
+import ./trigger { Condition, Context }
 import ./rules { BadLine, LoadError }
 import ./sample { Command, binding_of, defaults, editor, sample_names, selection, terminal }
 
