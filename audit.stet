@@ -53,7 +53,7 @@ type Contest { triggers: [Trigger], binding: Size, rivals: List<Trigger> }
   claim are_betters(@rivals, @triggers, @binding)
 
 pub fn conflicts_in<Command: Plain>(keymap: Keymap<Command>, focus: Context) -> List<Conflict> {
-  claim every conflict in result { conflict.is_real_given(keymap, focus) } by {
+  claim every conflict in result { conflict.is_real_in(keymap, focus) } by {
     real_in_keymap(keymap, conflict, focus)
   }
 
@@ -199,20 +199,16 @@ pub spec fn Conflict.is_shown_in<Command: Plain>(self, keymap: Keymap<Command>) 
   }
 }
 
-pub spec fn Conflict.is_real_in<Command: Plain>(self, keymap: Keymap<Command>) -> Bool {
-  @is_real_given(keymap, 0)
-}
-
 // Its input is possible and shows it, and it calls the binding hidden exactly if that wins no
 // possible input at all.
-pub spec fn Conflict.is_real_given<Command: Plain>(
+pub spec fn Conflict.is_real_in<Command: Plain>(
   self,
   keymap: Keymap<Command>,
   focus: Context,
 ) -> Bool {
   is_possible(@context, focus)
     and @is_shown_in(keymap)
-    and (@kind == :hidden) != keymap.can_run_given(@binding, focus)
+    and (@kind == :hidden) != keymap.can_run(@binding, focus)
 }
 
 // Each binding that can't run is listed as hidden, unless it requires two focus flags. For any
@@ -225,13 +221,11 @@ pub spec fn is_complete<Command: Plain>(
 ) -> Bool {
   (every binding in 0..keymap.bindings.size {
     if is_possible(keymap.bindings[binding].trigger.condition.on, focus) {
-      keymap.can_run_given(binding, focus) or lists_as_hidden(listed, binding)
+      keymap.can_run(binding, focus) or lists_as_hidden(listed, binding)
     }
   })
     and every conflict: Conflict {
-      if conflict.kind != :hidden and conflict.is_real_given(keymap, focus) {
-        lists(listed, conflict)
-      }
+      if conflict.kind != :hidden and conflict.is_real_in(keymap, focus) { lists(listed, conflict) }
     }
 }
 

@@ -138,7 +138,7 @@ pub fn Keymap.audit(self, focus: Context = 0) -> List<Conflict> {
   // The search recurses once for each bit that it decides, so at most 128 times.
   claim never panics except ["deep recursion"]
   claim every conflict in result {
-    conflict.is_real_given(self, focus) and conflict.happens_in(self)
+    conflict.is_real_in(self, focus) and conflict.happens_in(self)
   }
 
   claim audit.is_complete(result, self, focus)
@@ -158,10 +158,8 @@ pub spec fn Keymap.wins(self, position: Int, strokes: Sequence, context: Context
     }
 }
 
-pub spec fn Keymap.can_run(self, position: Int) -> Bool { @can_run_given(position, 0) }
-
 // The binding wins some strokes in a context that has at most one of the focus flags on.
-pub spec fn Keymap.can_run_given(self, position: Int, focus: Context) -> Bool {
+pub spec fn Keymap.can_run(self, position: Int, focus: Context) -> Bool {
   opaque
   any strokes: Sequence {
     any context: Context {

@@ -135,7 +135,7 @@ spec fn Warning.is_true<Command: Plain + Equal>(
     }
     :loses(loss) => {
       first_new = survivors(before, rules).size
-      loss.is_real_in(after, first_new)
+      loss.needs_warning(after, first_new)
         and additions(rules).get(loss.binding - first_new) is some(addition)
         and addition.line == @line
     }

@@ -12,17 +12,17 @@ pub data Loss { binding: Size, winner: Size, strokes: Sequence, context: Context
 // another command. They're in the order of their winners.
 pub fn losses_in<Command: Plain + Equal>(keymap: Keymap<Command>, first_new: Size) -> List<Loss> {
   require first_new <= keymap.bindings.size
-  claim every loss in result { loss.is_real_in(keymap, first_new) }
+  claim every loss in result { loss.needs_warning(keymap, first_new) }
   claim every loss: Loss {
-    if loss.is_real_in(keymap, first_new) { lists_pair(result, loss) }
+    if loss.needs_warning(keymap, first_new) { lists_pair(result, loss) }
   }
 
   triggers = keymap.bindings.map(binding => binding.trigger)
   var losses = List<Loss>()
   for winner in 0..first_new {
-    invariant every loss in losses { loss.is_real_in(keymap, first_new) }
+    invariant every loss in losses { loss.needs_warning(keymap, first_new) }
     invariant every loss: Loss {
-      if loss.winner < winner and loss.is_real_in(keymap, first_new) { lists_pair(losses, loss) }
+      if loss.winner < winner and loss.needs_warning(keymap, first_new) { lists_pair(losses, loss) }
     }
 
     losses.append(losses_to(keymap, triggers, winner, first_new))
@@ -41,15 +41,15 @@ fn losses_to<Command: Plain + Equal>(
 
   spec is_copy = triggers == keymap.triggers()
   claim every loss in result {
-    if is_copy { loss.is_real_in(keymap, first_new) }
+    if is_copy { loss.needs_warning(keymap, first_new) }
   }
 
   claim every loss: Loss {
-    if is_copy and loss.winner == winner and loss.is_real_in(keymap, first_new) {
+    if is_copy and loss.winner == winner and loss.needs_warning(keymap, first_new) {
       lists_pair(result, loss)
     }
   } by {
-    real_loss_may_lose(keymap, first_new, loss)
+    warned_loss_may_lose(keymap, first_new, loss)
   }
 
   other = triggers[winner]
@@ -61,14 +61,14 @@ fn losses_to<Command: Plain + Equal>(
   rivals = betters(triggers, winner)
   for binding in first_new..triggers.size {
     invariant every loss in losses {
-      if is_copy { loss.is_real_in(keymap, first_new) }
+      if is_copy { loss.needs_warning(keymap, first_new) }
     }
 
     invariant every loss: Loss {
       if is_copy
           and loss.winner == winner
           and loss.binding < binding
-          and loss.is_real_in(keymap, first_new) {
+          and loss.needs_warning(keymap, first_new) {
         lists_pair(losses, loss)
       }
     }
@@ -100,7 +100,7 @@ fn may_lose(newer: Trigger, older: Trigger) -> Bool {
 
 // The binding is new and matches these strokes in this context, but the winner wins them, and is
 // old and has another command.
-pub spec fn Loss.is_real_in<Command: Plain + Equal>(
+pub spec fn Loss.needs_warning<Command: Plain + Equal>(
   self,
   keymap: Keymap<Command>,
   first_new: Int,

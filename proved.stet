@@ -128,7 +128,7 @@ proof fn front_agrees(trigger: Trigger, strokes: Sequence, count: shortcuts.Stro
 // Focus flags never silence trouble that the application can meet. If a binding has a conflict in
 // a possible context, the audit lists that binding, whichever context the plain audit would give.
 pub proof fn focus_buries_nothing(keymap: Keymap<Int>, conflict: Conflict, focus: Context) {
-  require conflict.is_real_in(keymap), (conflict.context & focus).count_ones() <= 1
+  require conflict.is_real_in(keymap, 0), (conflict.context & focus).count_ones() <= 1
   claim any listed in keymap.audit(focus) { listed.binding == conflict.binding }
 
   own = keymap.bindings[conflict.binding].trigger
@@ -207,7 +207,7 @@ pub fn winners_after_loading(
 
 // Typing the strokes of a warning's loss runs its winner, and so not the new binding's command.
 pub fn outcome_of_loss(loss: Loss, keymap: Keymap<Int>, first_new: Size) -> Outcome<Int> {
-  proved require loss.is_real_in(keymap, first_new)
+  proved require loss.needs_warning(keymap, first_new)
   claim result == :command(keymap.bindings[loss.winner].command, loss.strokes)
   claim result != :command(keymap.bindings[loss.binding].command, loss.strokes)
 

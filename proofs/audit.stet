@@ -253,11 +253,11 @@ proof fn winner_hides<Command: Plain>(
 
 proof fn runs_in_keymap<Command: Plain>(keymap: Keymap<Command>, position: Size, focus: Context) {
   require position < keymap.bindings.size
-  claim runs(keymap.triggers(), position, focus) == keymap.can_run_given(position, focus)
+  claim runs(keymap.triggers(), position, focus) == keymap.can_run(position, focus)
 
   prove every input: Input {
     if is_possible(input.context, focus) and wins_front(keymap.triggers(), position, input) {
-      keymap.can_run_given(position, focus)
+      keymap.can_run(position, focus)
     }
   } by {
     wins_in_keymap(keymap, position, input)
@@ -279,7 +279,7 @@ proof fn real_in_keymap<Command: Plain>(
   conflict: Conflict,
   focus: Context,
 ) {
-  claim is_real(keymap.triggers(), conflict, focus) == conflict.is_real_given(keymap, focus)
+  claim is_real(keymap.triggers(), conflict, focus) == conflict.is_real_in(keymap, focus)
 
   if conflict.binding < keymap.bindings.size and conflict.winner < keymap.bindings.size {
     own = keymap.bindings[conflict.binding].trigger
@@ -329,9 +329,7 @@ proof fn complete_in_keymap<Command: Plain>(
   claim is_complete(listed, keymap, focus)
 
   prove every conflict: Conflict {
-    if conflict.kind != :hidden and conflict.is_real_given(keymap, focus) {
-      lists(listed, conflict)
-    }
+    if conflict.kind != :hidden and conflict.is_real_in(keymap, focus) { lists(listed, conflict) }
   } by {
     real_in_keymap(keymap, conflict, focus)
     conflicts_overlap(keymap.triggers(), conflict.binding, conflict.winner, focus)

@@ -4,12 +4,12 @@ part of audit
 
 spec fn Loss.input(self) -> Input { Input { strokes: @strokes, context: @context } }
 
-proof fn real_loss_may_lose<Command: Plain + Equal>(
+proof fn warned_loss_may_lose<Command: Plain + Equal>(
   keymap: Keymap<Command>,
   first_new: Size,
   loss: Loss,
 ) {
-  require loss.is_real_in(keymap, first_new)
+  require loss.needs_warning(keymap, first_new)
 
   spec own = keymap.bindings[loss.binding]
   spec other = keymap.bindings[loss.winner]
@@ -32,7 +32,7 @@ proof fn loss_is_separation<Command: Plain + Equal>(
   spec other = keymap.bindings[winner]
   claim every loss: Loss {
     if loss.binding == binding and loss.winner == winner {
-      loss.is_real_in(keymap, first_new)
+      loss.needs_warning(keymap, first_new)
         == (own.command != other.command
           and may_lose(own.trigger, other.trigger)
           and loss.strokes.size() == other.trigger.pattern.size
@@ -41,6 +41,6 @@ proof fn loss_is_separation<Command: Plain + Equal>(
   } by {
     whole_input_matches(own.trigger, loss.input())
     wins_whole_input(keymap, winner, loss.input())
-    if loss.is_real_in(keymap, first_new) { real_loss_may_lose(keymap, first_new, loss) }
+    if loss.needs_warning(keymap, first_new) { warned_loss_may_lose(keymap, first_new, loss) }
   }
 }
