@@ -48,9 +48,29 @@ pub fn Conflict.describe<Command: Plain + Equal>(
   )
 }
 
-// One binding among them all, with the triggers that may take an input away from it.
+// One binding among them all, and its rivals, which are the triggers that may take an input away
+// from it. It wins just the inputs that it matches and none of them does.
 type Contest { triggers: [Trigger], binding: Size, rivals: List<Trigger> }
-  claim are_betters(@rivals, @triggers, @binding)
+  claim are_rivals(@rivals, @triggers, @binding)
+
+fn Contest.new(triggers: [Trigger], binding: Size) -> Contest {
+  require binding < triggers.size
+  claim result.triggers == triggers and result.binding == binding
+
+  own = triggers[binding]
+  var rivals = List<Trigger>()
+  for i, other in triggers {
+    invariant every j in 0..i {
+      if is_rival(triggers, j, binding) { rivals.has(triggers[j]) }
+    }
+
+    if other.pattern.size != own.pattern.size or not may_overlap(own, other) { continue }
+    if (other.specificity(), i) > (own.specificity(), binding) { rivals.push(other) }
+  }
+
+  proof rivals_decide_winning(rivals, triggers, binding)
+  Contest { triggers, binding, rivals }
+}
 
 pub fn conflicts_in<Command: Plain>(keymap: Keymap<Command>, focus: Context) -> List<Conflict> {
   claim every conflict in result { conflict.is_real_in(keymap, focus) } by {
@@ -72,7 +92,7 @@ pub fn conflicts_in<Command: Plain>(keymap: Keymap<Command>, focus: Context) -> 
     // A binding that requires two focus flags matches nothing, so it has nothing to lose.
     if not is_possible(own.condition.on, focus) { continue }
 
-    contest = Contest { triggers, binding, rivals: betters(triggers, binding) }
+    contest = Contest(triggers, binding)
     winning = find_possible_input([own], contest.rivals, focus)
     found: List<Conflict> = if winning is none {
       [hidden_conflict(keymap, binding, focus)]
@@ -95,7 +115,10 @@ fn hidden_conflict<Command: Plain>(
   require binding < keymap.bindings.size
   require is_possible(keymap.bindings[binding].trigger.condition.on, focus)
   claim result.kind == :hidden and result.binding == binding
-  claim runs(keymap.triggers(), binding, focus) or is_real(keymap.triggers(), result, focus)
+
+  // Only the caller knows that the binding is hidden. That's a condition here, and not a `proved
+  // require`, since every release of a program that audits would have to prove one of those again.
+  claim if not runs(keymap.triggers(), binding, focus) { is_real(keymap.triggers(), result, focus) }
 
   own = keymap.bindings[binding].trigger
   proof something_matches(own)
@@ -150,15 +173,16 @@ fn Contest.ambiguity(self, winner: Size, focus: Context) -> Conflict? {
   own = @triggers[@binding]
   other = @triggers[winner]
   if other.pattern.size > own.pattern.size {
-    var unwanted = betters(@triggers, winner)
-    spec winners_rivals = unwanted
-    unwanted.extend(@rivals)
-    proof prefix_is_separation(@triggers, @binding, @rivals, winner, winners_rivals)
-    conflict_at(try find_possible_input([own, other], unwanted, focus), :prefix, @binding, winner)
+    // Each of the two has to beat its own rivals, at its own length.
+    winners_contest = Contest(@triggers, winner)
+    proof prefix_is_separation(@triggers, @binding, @rivals, winner, winners_contest.rivals)
+    input = try find_possible_input([own, other], winners_contest.rivals + @rivals, focus)
+    conflict_at(input, :prefix, @binding, winner)
   } else if winner > @binding and other.specificity() == own.specificity() {
-    unwanted = betters(@triggers, winner)
-    proof tie_is_separation(@triggers, @binding, winner, unwanted)
-    conflict_at(try find_possible_input([own, other], unwanted, focus), :tie, @binding, winner)
+    winners_contest = Contest(@triggers, winner)
+    proof tie_is_separation(@triggers, @binding, winner, winners_contest.rivals)
+    input = try find_possible_input([own, other], winners_contest.rivals, focus)
+    conflict_at(input, :tie, @binding, winner)
   } else {
     none
   }
@@ -248,24 +272,4 @@ pub spec fn is_in_order(listed: [Conflict]) -> Bool {
       (listed[i].binding, listed[i].winner) < (listed[j].binding, listed[j].winner)
     }
   }
-}
-
-// Returns the triggers that may take an input away from the one at this position.
-fn betters(triggers: [Trigger], position: Size) -> List<Trigger> {
-  require position < triggers.size
-  claim are_betters(result, triggers, position)
-
-  own = triggers[position]
-  var found = List<Trigger>()
-  for i, other in triggers {
-    invariant every j in 0..i {
-      if is_better(triggers, j, position) { found.has(triggers[j]) }
-    }
-
-    if other.pattern.size != own.pattern.size or not may_overlap(own, other) { continue }
-    if (other.specificity(), i) > (own.specificity(), position) { found.push(other) }
-  }
-
-  proof betters_decide_winning(found, triggers, position)
-  found
 }

@@ -20,71 +20,25 @@ pub fn losses_in<Command: Plain + Equal>(keymap: Keymap<Command>, first_new: Siz
   triggers = keymap.bindings.map(binding => binding.trigger)
   var losses = List<Loss>()
   for winner in 0..first_new {
-    invariant every loss in losses { loss.needs_warning(keymap, first_new) }
-    invariant every loss: Loss {
-      if loss.winner < winner and loss.needs_warning(keymap, first_new) { lists_pair(losses, loss) }
-    }
+    invariant lists_losses_before(losses, keymap, first_new, winner, first_new)
 
-    losses.append(losses_to(keymap, triggers, winner, first_new))
-  }
+    // Most old bindings overlap no new one, and then their rivals needn't be found.
+    other = triggers[winner]
+    proof losers_may_lose(keymap, first_new, winner)
+    if not triggers[first_new..].any(own => may_lose(own, other)) { continue }
 
-  losses
-}
+    contest = Contest(triggers, winner)
+    for binding in first_new..triggers.size {
+      invariant lists_losses_before(losses, keymap, first_new, winner, binding)
 
-fn losses_to<Command: Plain + Equal>(
-  keymap: Keymap<Command>,
-  triggers: [Trigger],
-  winner: Size,
-  first_new: Size,
-) -> List<Loss> {
-  require winner < first_new <= triggers.size, triggers.size == keymap.bindings.size
-
-  spec is_copy = triggers == keymap.triggers()
-  claim every loss in result {
-    if is_copy { loss.needs_warning(keymap, first_new) }
-  }
-
-  claim every loss: Loss {
-    if is_copy and loss.winner == winner and loss.needs_warning(keymap, first_new) {
-      lists_pair(result, loss)
-    }
-  } by {
-    warned_loss_may_lose(keymap, first_new, loss)
-  }
-
-  other = triggers[winner]
-  var losses = List<Loss>()
-
-  // Most old bindings overlap no new one, and then their rivals needn't be found.
-  if not triggers[first_new..].any(own => may_lose(own, other)) { return losses }
-
-  rivals = betters(triggers, winner)
-  for binding in first_new..triggers.size {
-    invariant every loss in losses {
-      if is_copy { loss.needs_warning(keymap, first_new) }
-    }
-
-    invariant every loss: Loss {
-      if is_copy
-          and loss.winner == winner
-          and loss.binding < binding
-          and loss.needs_warning(keymap, first_new) {
-        lists_pair(losses, loss)
+      proof loss_is_separation(keymap, first_new, binding, winner, contest.rivals)
+      own = triggers[binding]
+      is_other_command = keymap.bindings[binding].command != keymap.bindings[winner].command
+      if is_other_command
+          and may_lose(own, other)
+          and find_input([own, other], contest.rivals) is some(input) {
+        losses.push(Loss { binding, winner, strokes: input.strokes, context: input.context })
       }
-    }
-
-    proof {
-      if is_copy {
-        loss_is_separation(keymap, first_new, binding, winner, rivals)
-      }
-    }
-
-    own = triggers[binding]
-    is_other_command = keymap.bindings[binding].command != keymap.bindings[winner].command
-    if is_other_command
-        and may_lose(own, other)
-        and find_input([own, other], rivals) is some(input) {
-      losses.push(Loss { binding, winner, strokes: input.strokes, context: input.context })
     }
   }
 

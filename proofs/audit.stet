@@ -51,7 +51,7 @@ spec fn is_real(triggers: [Trigger], conflict: Conflict, focus: Context) -> Bool
     and (conflict.kind == :hidden) != runs(triggers, conflict.binding, focus)
 }
 
-spec fn is_better(triggers: [Trigger], i: Int, position: Int) -> Bool {
+spec fn is_rival(triggers: [Trigger], i: Int, position: Int) -> Bool {
   own = triggers.get(position) else return false
   other = triggers.get(i) else return false
   other.pattern.size == own.pattern.size
@@ -60,7 +60,7 @@ spec fn is_better(triggers: [Trigger], i: Int, position: Int) -> Bool {
 }
 
 // The trigger at this position wins wherever it matches and none of the rivals does.
-spec fn are_betters(rivals: [Trigger], triggers: [Trigger], position: Int) -> Bool {
+spec fn are_rivals(rivals: [Trigger], triggers: [Trigger], position: Int) -> Bool {
   0 <= position < triggers.size
     and (every rival in rivals { rival.pattern.size == triggers[position].pattern.size })
     and decide_winning(rivals, triggers, position)
@@ -73,17 +73,17 @@ spec fn decide_winning(rivals: [Trigger], triggers: [Trigger], position: Int) ->
   }
 }
 
-proof fn betters_decide_winning(rivals: [Trigger], triggers: [Trigger], position: Int) {
+proof fn rivals_decide_winning(rivals: [Trigger], triggers: [Trigger], position: Int) {
   require 0 <= position < triggers.size
   require every rival in rivals {
-    any j in 0..triggers.size { rival == triggers[j] and is_better(triggers, j, position) }
+    any j in 0..triggers.size { rival == triggers[j] and is_rival(triggers, j, position) }
   }
 
   require every j in 0..triggers.size {
-    if is_better(triggers, j, position) { rivals.has(triggers[j]) }
+    if is_rival(triggers, j, position) { rivals.has(triggers[j]) }
   }
 
-  claim are_betters(rivals, triggers, position)
+  claim are_rivals(rivals, triggers, position)
 
   prove every input: Input {
     wins_front(triggers, position, input) == input.separates([triggers[position]], rivals)
@@ -97,7 +97,7 @@ proof fn prefix_is_separation(
   winner: Size,
   winners_rivals: [Trigger],
 ) {
-  require are_betters(rivals, triggers, binding), are_betters(winners_rivals, triggers, winner)
+  require are_rivals(rivals, triggers, binding), are_rivals(winners_rivals, triggers, winner)
   require triggers[binding].pattern.size < triggers[winner].pattern.size
   claim every input: Input {
     is_shown(triggers, conflict_at(input, :prefix, binding, winner))
@@ -112,7 +112,7 @@ proof fn tie_is_separation(
   winner: Size,
   winners_rivals: [Trigger],
 ) {
-  require are_betters(winners_rivals, triggers, winner), binding < winner
+  require are_rivals(winners_rivals, triggers, winner), binding < winner
   require triggers[binding].specificity() == triggers[winner].specificity()
   claim every input: Input {
     is_shown(triggers, conflict_at(input, :tie, binding, winner))
@@ -244,8 +244,9 @@ proof fn winner_hides<Command: Plain>(
   require binding < keymap.bindings.size, is_possible(input.context, focus)
   require keymap.bindings[binding].trigger.matches(input.strokes, input.context),
     keymap.wins(winner, input.strokes, input.context)
-  claim runs(keymap.triggers(), binding, focus)
-    or is_shown(keymap.triggers(), conflict_at(input, :hidden, binding, winner))
+  claim if not runs(keymap.triggers(), binding, focus) {
+    is_shown(keymap.triggers(), conflict_at(input, :hidden, binding, winner))
+  }
 
   wins_whole_input(keymap, winner, input)
   whole_input_matches(keymap.bindings[binding].trigger, input)

@@ -4,6 +4,35 @@ part of audit
 
 spec fn Loss.input(self) -> Input { Input { strokes: @strokes, context: @context } }
 
+// Each listed loss needs a warning, and none that does is missing, as far as this pair of bindings.
+spec fn lists_losses_before<Command: Plain + Equal>(
+  listed: [Loss],
+  keymap: Keymap<Command>,
+  first_new: Int,
+  winner: Int,
+  binding: Int,
+) -> Bool {
+  (every loss in listed { loss.needs_warning(keymap, first_new) }) and every loss: Loss {
+    if (loss.winner, loss.binding) < (winner, binding) and loss.needs_warning(keymap, first_new) {
+      lists_pair(listed, loss)
+    }
+  }
+}
+
+proof fn losers_may_lose<Command: Plain + Equal>(
+  keymap: Keymap<Command>,
+  first_new: Size,
+  winner: Size,
+) {
+  claim every loss: Loss {
+    if loss.winner == winner and loss.needs_warning(keymap, first_new) {
+      may_lose(keymap.triggers()[loss.binding], keymap.triggers()[winner])
+    }
+  } by {
+    warned_loss_may_lose(keymap, first_new, loss)
+  }
+}
+
 proof fn warned_loss_may_lose<Command: Plain + Equal>(
   keymap: Keymap<Command>,
   first_new: Size,
@@ -26,7 +55,7 @@ proof fn loss_is_separation<Command: Plain + Equal>(
   rivals: [Trigger],
 ) {
   require winner < first_new <= binding < keymap.bindings.size
-  require are_betters(rivals, keymap.triggers(), winner)
+  require are_rivals(rivals, keymap.triggers(), winner)
 
   spec own = keymap.bindings[binding]
   spec other = keymap.bindings[winner]
