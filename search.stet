@@ -4,16 +4,14 @@
 // bits that an unwanted trigger tests. This is satisfiability, so a keymap that's built as a puzzle
 // can take exponential time.
 
-part proofs/search, proofs/zones
+part steering, proofs/search, proofs/zones
 
+import ./bits { Bits, input_size }
 import ./pattern { Pattern, fits_masks, matching_is_fitting, more_lanes }
 import ./stroke { Sequence, StrokeCount, lanes, max_strokes }
 import ./trigger { Context, Trigger, low_bits }
 
 pub data Input { strokes: Sequence, context: Context }
-
-// A set of an input's bits.
-type Bits { strokes: u64 = 0, context: u64 = 0 }
 
 // A partly decided input. A bit that isn't known has the value 0.
 type Guess { known: Bits = Bits {}, values: Bits = Bits {} }
@@ -25,12 +23,6 @@ type Zone { value: Bits, mask: Bits, either: u64 = 0 }
 
 // A dead end comes with the bits that caused it.
 type Answer = found(Bits) | dead_end(Bits)
-
-// How many dead ends each zone and each bit has caused so far. It only steers the search, and can't
-// change whether there's an answer.
-type Blame { zones: Map<Zone, u32> = Map(), bits: [u32; input_size] = [0; input_size] }
-
-const input_size = 128
 
 // Whether the trigger matches the first of the input's strokes, in its context.
 pub spec fn Input.begins_with(self, trigger: Trigger) -> Bool {
@@ -213,58 +205,6 @@ fn escape(zones: [Zone], guess: Guess, edit blame: Blame) -> Answer {
   :dead_end(causes.without(bit))
 }
 
-// A count that stops at its limit still marks one of the worst.
-fn Blame.add(edit self, zone: Zone, cause: Bits) {
-  edit count = @zones.get_or_insert(zone, 0)
-  count = count.saturating_add(1)
-  for index in 0..input_size {
-    if not cause.intersection(Bits.at(index)).is_empty() {
-      @bits[index] = @bits[index].saturating_add(1)
-    }
-  }
-}
-
-// Returns the zone that matters most, of the blamed ones that the guess may still end up in. That's
-// one that ties others together, such as the one for when no panel has the focus. It has a part in
-// each proof that there's no way out, and it has many bits, one for each panel.
-fn Blame.worst_zone(self, guess: Guess) -> Zone? {
-  claim if result is some(zone) { not zone.open_bits(guess).is_empty() }
-
-  var worst: Zone? = none, most = 0
-  for zone, count in @zones {
-    if zone.excludes(guess) { continue }
-    open = zone.open_bits(guess)
-    weight = Int(count) * open.count()
-    if weight > most and not open.is_empty() {
-      worst = zone
-      most = weight
-    }
-  }
-
-  worst
-}
-
-// Returns the most blamed of these bits, or all of them if none is blamed.
-fn Blame.worst_bit(self, open: Bits) -> Bits {
-  claim result.without(open).is_empty() and result.is_empty() == open.is_empty()
-
-  // Most searches never meet a dead end.
-  if @zones.is_empty() { return open }
-
-  var worst = open, most: u32 = 0
-  for index, count in @bits {
-    invariant worst.without(open).is_empty() and worst.is_empty() == open.is_empty()
-
-    bit_if_open = open.intersection(Bits.at(index))
-    if count > most and not bit_if_open.is_empty() {
-      worst = bit_if_open
-      most = count
-    }
-  }
-
-  worst
-}
-
 fn Guess.decide(self, bits: Bits, values: Bits) -> Guess {
   Guess { known: @known.union(bits), values: @values.union(values.intersection(bits)) }
 }
@@ -305,36 +245,4 @@ fn Zone.open_bits(self, guess: Guess) -> Bits {
   down = guess.values.strokes
   unmet = @either & ~(down | (down >> 4))
   @exact_bits().union(Bits { strokes: unmet | (unmet <<% 4) }).without(guess.known)
-}
-
-// The strokes' bits are numbered first, and then the context's.
-fn Bits.at(index: Int) -> Bits {
-  require 0 <= index < input_size
-
-  if index < 64 {
-    Bits { strokes: u64(1) << index }
-  } else {
-    Bits { context: u64(1) << (index - 64) }
-  }
-}
-
-fn Bits.union(self, other: Bits) -> Bits {
-  Bits { strokes: @strokes | other.strokes, context: @context | other.context }
-}
-
-fn Bits.intersection(self, other: Bits) -> Bits {
-  Bits { strokes: @strokes & other.strokes, context: @context & other.context }
-}
-
-fn Bits.without(self, other: Bits) -> Bits {
-  Bits { strokes: @strokes & ~other.strokes, context: @context & ~other.context }
-}
-
-fn Bits.is_empty(self) -> Bool { (@strokes | @context) == 0 }
-
-fn Bits.count(self) -> Int { @strokes.count_ones() + @context.count_ones() }
-
-fn Bits.lowest(self) -> Bits {
-  if @strokes != 0 { return Bits { strokes: @strokes & (0 -% @strokes) } }
-  Bits { context: @context & (0 -% @context) }
 }
