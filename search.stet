@@ -132,7 +132,7 @@ pub fn may_overlap(a: Trigger, b: Trigger) -> Bool {
   not zone_of(b).excludes(Guess {}.decide(zone.exact_bits(), zone.value))
 }
 
-// Completes a guess so that it's outside every zone.
+// Completes a guess so that it's outside every zone, by trying both values of one bit at a time.
 fn escape(zones: [Zone], guess: Guess, edit blame: Blame) -> Answer {
   claim if result is :found(bits) { guess.allows(bits) and not is_covered(zones, bits) }
   claim if result is :dead_end(cause) { is_dead_end(zones, guess, cause) }
@@ -144,65 +144,40 @@ fn escape(zones: [Zone], guess: Guess, edit blame: Blame) -> Answer {
 
   // The zone with the fewest ways out comes first, so that forced moves are made before free ones.
   tightest = near.min_by(zone => zone.open_bits(guess).count()) else return :found(guess.values)
-  ways_out = tightest.open_bits(guess)
-  if ways_out.is_empty() {
+  if tightest.open_bits(guess).is_empty() {
     proof no_way_out(zones, tightest, guess)
     culprits = tightest.read_bits().intersection(guess.known)
     blame.add(tightest, culprits)
     return :dead_end(culprits)
   }
 
-  // A free move tries a way out of the most blamed zone, and so takes the panels one at a time. If
-  // their other flags were decided first, the same dead end would be met for every mix of those.
-  // The most blamed of all the bits won't do, since that may be a flag that several panels share.
-  is_forced = ways_out.count() == 1
-  target = if is_forced { tightest } else { blame.worst_zone(guess) else tightest }
-  open = if is_forced { ways_out } else { blame.worst_bit(target.open_bits(guess)) }
-  bit = open.lowest()
-  prove not bit.is_empty() and bit.intersection(guess.known).is_empty() by {
-    part_is_new(open, target.open_bits(guess), guess.known)
-    lowest_is_new(open, guess.known)
+  Move { bit, away } = blame.next_move(tightest, guess)
+  back = bit.without(away)
+  proof {
+    knows_more(guess.known, bit, guess.decide(bit, away).known)
+    knows_more(guess.known, bit, guess.decide(bit, back).known)
   }
 
-  away = target.mask.without(target.value)
-  var causes = Bits {}
-  spec var first_cause = Bits {}
-  spec var last_cause = Bits {}
-  for tried, values in [away, bit.without(away)] {
-    // Each value that has been tried led to a dead end, and `causes` has the causes of them all.
-    invariant causes == first_cause.union(last_cause)
-    invariant if tried == 0 {
-      first_cause == Bits {}
-    } else {
-      is_dead_end(near, guess.decide(bit, away), first_cause)
-    }
+  // allow(deep-input): each level decides one more of the 128 bits.
+  first = escape(near, guess.decide(bit, away), edit blame)
+  proof answer_carries_over(near, guess, bit, away, first)
 
-    invariant if tried < 2 {
-      last_cause == Bits {}
-    } else {
-      is_dead_end(near, guess.decide(bit, bit.without(away)), last_cause)
-    }
+  // If this bit had no part in a dead end, its other value leads to the same one. Without that
+  // test, each unrelated binding could double the time.
+  first_cause = first.cause_involving(bit) else return first
 
-    next = guess.decide(bit, values)
-    proof knows_more(guess.known, bit, next.known)
+  // allow(deep-input): as above.
+  last = escape(near, guess.decide(bit, back), edit blame)
+  proof answer_carries_over(near, guess, bit, back, last)
+  last_cause = last.cause_involving(bit) else return last
 
-    // allow(deep-input): each level decides one more of the 128 bits.
-    answer = escape(near, next, edit blame)
+  proof both_ways_are_dead(near, guess, bit, away, first_cause, last_cause)
+  :dead_end(first_cause.union(last_cause).without(bit))
+}
 
-    // If this bit had no part in a dead end, its other value leads to the same one. Without that
-    // test, each unrelated binding could double the time.
-    if answer is :dead_end(cause) and not cause.intersection(bit).is_empty() {
-      causes = causes.union(cause)
-      spec first_cause = if tried == 0 { cause } else { first_cause }
-      spec last_cause = if tried == 1 { cause } else { last_cause }
-    } else {
-      proof answer_carries_over(near, guess, bit, values, answer)
-      return answer
-    }
-  }
-
-  proof both_ways_are_dead(near, guess, open, away, first_cause, last_cause)
-  :dead_end(causes.without(bit))
+// Returns none unless this is a dead end that the bit had a part in.
+fn Answer.cause_involving(self, bit: Bits) -> Bits? {
+  if self is :dead_end(cause) and not cause.intersection(bit).is_empty() { cause } else { none }
 }
 
 fn Guess.decide(self, bits: Bits, values: Bits) -> Guess {

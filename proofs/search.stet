@@ -6,6 +6,14 @@ spec fn agree_on(bits: Bits, a: Bits, b: Bits) -> Bool {
   ((a.strokes ^ b.strokes) & bits.strokes) == 0 and ((a.context ^ b.context) & bits.context) == 0
 }
 
+spec fn is_one_bit(bits: Bits) -> Bool {
+  opaque
+
+  claim if result { not bits.is_empty() }
+
+  not bits.is_empty() and bits == bits.lowest()
+}
+
 spec fn Guess.allows(self, input: Bits) -> Bool {
   opaque
   agree_on(@known, input, @values)
@@ -132,14 +140,12 @@ proof fn answer_carries_over(zones: [Zone], guess: Guess, bit: Bits, values: Bit
 proof fn both_ways_are_dead(
   zones: [Zone],
   guess: Guess,
-  open: Bits,
+  bit: Bits,
   away: Bits,
   first: Bits,
   last: Bits,
 ) {
-  spec bit = open.lowest()
-
-  require bit.intersection(guess.known).is_empty()
+  require is_one_bit(bit), bit.intersection(guess.known).is_empty()
   require is_dead_end(zones, guess.decide(bit, away), first)
   require is_dead_end(zones, guess.decide(bit, bit.without(away)), last)
 
@@ -152,7 +158,7 @@ proof fn both_ways_are_dead(
   prove every input: Bits {
     if agree_on(first.union(last).without(bit), input, guess.values) { is_covered(zones, input) }
   } by {
-    lowest_has_two_values(open, input, away)
+    one_bit_has_two_values(bit, input, away)
     if agree_on(bit, input, away) {
       way_is_dead(zones, guess, bit, away, first, input)
     } else {
@@ -182,9 +188,9 @@ proof fn way_is_dead(
   prove agree_on(cause, input, guess.decide(bit, values).values)
 }
 
-proof fn lowest_has_two_values(open: Bits, input: Bits, away: Bits) {
-  claim agree_on(open.lowest(), input, away)
-    or agree_on(open.lowest(), input, open.lowest().without(away))
+proof fn one_bit_has_two_values(bit: Bits, input: Bits, away: Bits) {
+  require is_one_bit(bit)
+  claim agree_on(bit, input, away) or agree_on(bit, input, bit.without(away))
 }
 
 proof fn part_is_new(open: Bits, whole: Bits, known: Bits) {
@@ -194,7 +200,7 @@ proof fn part_is_new(open: Bits, whole: Bits, known: Bits) {
 
 proof fn lowest_is_new(open: Bits, known: Bits) {
   require not open.is_empty(), open.intersection(known).is_empty()
-  claim not open.lowest().is_empty() and open.lowest().intersection(known).is_empty()
+  claim is_one_bit(open.lowest()) and open.lowest().intersection(known).is_empty()
 }
 
 proof fn knows_more(before: Bits, bit: Bits, after: Bits) {
