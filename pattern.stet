@@ -3,7 +3,9 @@
 part proofs/pattern
 
 import ./notation { ParseError }
-import ./stroke { Key, Modifiers, Sequence, Stroke, lane, lanes, max_strokes }
+import ./stroke {
+  Key, Modifiers, Sequence, Stroke, first_key, first_modifier, lane, lanes, max_strokes,
+}
 
 // What a pattern asks of one stroke. A modifier key that's in none of the three sets has to be up.
 pub data Step {
@@ -38,7 +40,8 @@ Pattern is Shown {
 
 pub type PatternSize = Int where 1 <= it <= max_strokes
 
-const left_modifiers: u64 = 0x0f00_0f00_0f00_0f00
+// The four left modifier keys of each stroke in a word.
+internal const left_modifiers: u64 = 0x0f00_0f00_0f00_0f00
 
 pub fn Pattern.new(step: Step) -> Pattern {
   claim result.size == 1 and result.at(0) == step
@@ -145,5 +148,5 @@ pub spec fn Step.accepts(self, stroke: Stroke) -> Bool {
 
 // Tests the lowest lane of a value and a mask.
 fn is_key_or_wildcard(value: u64, mask: u64) -> Bool {
-  (mask & 0xff) == 0 or ((mask & 0xff) == 0xff and 0x04 <= (value & 0xff) < 0xe0)
+  (mask & 0xff) == 0 or ((mask & 0xff) == 0xff and first_key <= (value & 0xff) < first_modifier)
 }

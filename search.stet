@@ -7,8 +7,8 @@
 part steering, proofs/search, proofs/zones
 
 import ./bits { Bits, input_size }
-import ./pattern { Pattern, fits_masks, matching_is_fitting, more_lanes }
-import ./stroke { Sequence, StrokeCount, lanes, max_strokes }
+import ./pattern { Pattern, fits_masks, left_modifiers, matching_is_fitting, more_lanes }
+import ./stroke { Sequence, StrokeCount, first_key, first_modifier, lanes, max_strokes }
 import ./trigger { Context, Trigger, low_bits }
 
 pub data Input { strokes: Sequence, context: Context }
@@ -19,7 +19,7 @@ type Guess { known: Bits = Bits {}, values: Bits = Bits {} }
 
 // Inputs that the search has to stay out of. `either` means what it does in a Pattern.
 type Zone { value: Bits, mask: Bits, either: u64 = 0 }
-  claim (@either & 0xf0ff_f0ff_f0ff_f0ff) == 0 and (@either & ~@mask.strokes) == 0
+  claim (@either & ~left_modifiers) == 0 and (@either & ~@mask.strokes) == 0
 
 // A dead end comes with the bits that caused it.
 type Answer = found(Bits) | dead_end(Bits)
@@ -106,6 +106,12 @@ fn require_pairs(edit zones: List<Zone>, either: u64) {
   }
 }
 
+// The codes on each side of Key's range make one zone, since there are 4 below it and 32 above, and
+// both are powers of two. A code is too low if the first mask's bits are all clear, and too high if
+// the second's are all set.
+const low_code_mask: u64 = 0xff & ~(first_key - 1)
+const high_code_mask: u64 = first_modifier
+
 // A wildcard mustn't be given a code that isn't a Key.
 fn require_keys(edit zones: List<Zone>, size: StrokeCount) {
   claim every input: Bits {
@@ -114,8 +120,8 @@ fn require_keys(edit zones: List<Zone>, size: StrokeCount) {
 
   for lane in 0..size {
     spec before = zones
-    zones.push(stroke_zone(0, u64(0xfc) << (16 * lane)))
-    zones.push(stroke_zone(u64(0xe0) << (16 * lane), u64(0xe0) << (16 * lane)))
+    zones.push(stroke_zone(0, low_code_mask << (16 * lane)))
+    zones.push(stroke_zone(high_code_mask << (16 * lane), high_code_mask << (16 * lane)))
     proof key_is_required(before, zones, lane)
   }
 }

@@ -11,7 +11,10 @@ import ./pattern { Step }
 // A key's usage code on the USB HID keyboard page, which is also its SDL scancode. The codes below
 // 4 aren't keys, and those from 0xe0 are the modifiers themselves. Leaving those out means that
 // pressing Ctrl again in the middle of a sequence isn't a stroke, and so can't break it off.
-pub type Key = u8 where 0x04 <= it < 0xe0
+pub type Key = u8 where first_key <= it < first_modifier
+
+internal const first_key = 0x04
+internal const first_modifier = 0xe0
 
 // A set of modifier keys, laid out as in a USB keyboard's report. Each right key is four bits above
 // its left one.
@@ -145,7 +148,7 @@ internal fn lanes(count: StrokeCount) -> u64 {
 }
 
 // Tests the lowest lane of a word.
-fn is_stroke(bits: u64) -> Bool { 0x04 <= (bits & 0xff) < 0xe0 }
+fn is_stroke(bits: u64) -> Bool { first_key <= (bits & 0xff) < first_modifier }
 
 fn is_sequence(bits: u64) -> Bool {
   (bits == 0 or is_stroke(bits))

@@ -108,7 +108,7 @@ proof fn part_is_known(a: Bits, b: Bits, known: Bits) {
 proof fn closed_pairs_are_held(either: u64, known: u64, down: u64, strokes: u64) {
   spec unmet = either & ~(down | (down >> 4))
 
-  require (either & 0xf0ff_f0ff_f0ff_f0ff) == 0, ((unmet | (unmet <<% 4)) & ~known) == 0
+  require (either & ~left_modifiers) == 0, ((unmet | (unmet <<% 4)) & ~known) == 0
   require (either & (known & ~down) & ((known & ~down) >> 4)) == 0
   require ((strokes ^ down) & (either | (either <<% 4)) & known) == 0, (down & ~known) == 0
 

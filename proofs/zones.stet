@@ -75,8 +75,8 @@ proof fn next_pair(either: u64, strokes: u64, index: Int) {
 proof fn key_is_required(before: [Zone], after: [Zone], lane: Int) {
   require 0 <= lane < max_strokes
 
-  spec too_low = stroke_zone(0, u64(0xfc) <<% (16 * lane))
-  spec too_high = stroke_zone(u64(0xe0) <<% (16 * lane), u64(0xe0) <<% (16 * lane))
+  spec too_low = stroke_zone(0, low_code_mask <<% (16 * lane))
+  spec too_high = stroke_zone(high_code_mask <<% (16 * lane), high_code_mask <<% (16 * lane))
 
   require after == before + [too_low] + [too_high]
 
@@ -92,8 +92,8 @@ proof fn key_is_required(before: [Zone], after: [Zone], lane: Int) {
 proof fn next_key(input: Bits, lane: Int) {
   require 0 <= lane < max_strokes
 
-  spec too_low = stroke_zone(0, u64(0xfc) <<% (16 * lane))
-  spec too_high = stroke_zone(u64(0xe0) <<% (16 * lane), u64(0xe0) <<% (16 * lane))
+  spec too_low = stroke_zone(0, low_code_mask <<% (16 * lane))
+  spec too_high = stroke_zone(high_code_mask <<% (16 * lane), high_code_mask <<% (16 * lane))
   claim has_keys(input.strokes, lane + 1)
       == (has_keys(input.strokes, lane) and not too_low.has(input) and not too_high.has(input)) by {
     cases lane
@@ -224,7 +224,7 @@ proof fn pairs_are_within(pattern: Pattern, bits: u64) {
 }
 
 proof fn pairs_stay_in_their_lanes(either: u64, strokes: u64, size: StrokeCount) {
-  require (either & 0xf0ff_f0ff_f0ff_f0ff) == 0, (either & ~lanes(size)) == 0
+  require (either & ~left_modifiers) == 0, (either & ~lanes(size)) == 0
   claim holds_pairs(either, strokes & lanes(size)) == holds_pairs(either, strokes)
 }
 
