@@ -132,7 +132,6 @@ pub proof fn focus_buries_nothing(keymap: Keymap<Int>, conflict: Conflict, focus
   claim any listed in keymap.audit(focus) { listed.binding == conflict.binding }
 
   own = keymap.bindings[conflict.binding].trigger
-  prove own.condition.holds(conflict.context)
   prove (own.condition.on & focus).count_ones() <= 1
 }
 

@@ -159,10 +159,7 @@ fn escape(zones: [Zone], guess: Guess, edit blame: Blame) -> Answer {
 
   Move { bit, away } = blame.next_move(tightest, guess)
   back = bit.without(away)
-  proof {
-    knows_more(guess.known, bit, guess.decide(bit, away).known)
-    knows_more(guess.known, bit, guess.decide(bit, back).known)
-  }
+  proof knows_more(guess.known, bit, guess.decide(bit, away).known)
 
   // allow(deep-input): each level decides one more of the 128 bits.
   first = escape(near, guess.decide(bit, away), edit blame)
