@@ -13,9 +13,18 @@ release_without_proofs() {
   fi
 }
 
-awk '/^```/ { fences += 1; next } fences == 1' "$package/README.md" |
-  release_without_proofs "README.md's example"
-printf 'run comment\nhand back LCtrl+K\nrun cut\n' | diff - "$work/released"
+# Prints the nth of README.md's blocks in a language.
+readme_block() {
+  awk -v opening="\`\`\`$1" -v n="$2" '
+    /^```/ { is_inside = $0 == opening && ++seen == n; next }
+    is_inside' "$package/README.md"
+}
+
+# Each example has to print just what's shown below it.
+for n in $(seq "$(grep -c '^```stet' "$package/README.md")"); do
+  readme_block stet "$n" | release_without_proofs "README.md's example $n"
+  readme_block text "$n" | diff - "$work/released"
+done
 
 for caller in demo/main.stet callers/numbers.stet callers/records.stet; do
   release_without_proofs "$caller" <"$package/$caller"
